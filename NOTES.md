@@ -1,0 +1,15 @@
+# Notes
+## Open questions
+- **How is the simulator called, and what does it print?** SPEC.md doesn't say, so README.md defines both, and the campaign file. A simulator that differs needs a wrapper script.
+- **Is a deadline in the trace's time or in real time?** Both. A simulator may jump ahead in its own time, and a stuck one prints nothing, so a hold that's too long by either clock is hung.
+- **What about a target that never ends, but isn't holding the clock?** It has to get a class too, so every campaign states a time limit. A target that outlasts it is killed and hung, unless its timestamps went backward, which SPEC.md calls corrupted.
+- **Is a rejected line still "the previous line"?** Yes, for its timestamp alone. After 100, 50, 60, only the 50 is rejected. Otherwise one wild timestamp would hide every later hold of the clock.
+
+## Rules that must always hold
+1. Every plan in my campaign is run, and is in the report once, in exactly one class.
+2. A target that holds the clock low past its deadline is hung, whatever it printed before. One that lets go in time isn't blamed for that.
+3. A hung target is killed with its whole process group, before its slot starts another.
+4. A trace line that's earlier than the one before it is never accepted, and its target is corrupted, unless rule 2 makes it hung.
+5. No two plans share a seed, and the same campaign always gives the same seeds.
+6. No more targets run at once than I asked for.
+7. A plan is never called recovered unless its target ended well and left the bus idle.
