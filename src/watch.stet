@@ -1,0 +1,169 @@
+// Follows one target's trace, and decides when it has to be killed and what class it's in.
+import ./findings { Finding }
+import ./trace { Line, Micros }
+
+pub data Limits {
+  deadline: Duration,    // The longest that the clock may be held low.
+  slack: Duration,       // Added to the deadline where that's measured in real time.
+  time_limit: Duration,  // The longest that the target may run.
+}
+
+// `killed` is for a target that `must_kill` asked for.
+pub type Ending = exited(Int) | signaled(Int) | wanted_terminal | killed
+
+// When the clock went low, by the trace's time and by when the line was read.
+data Hold { since: Micros, seen_at: MonotonicTime }
+
+data Bus { hold: Hold? = none, is_data_low: Bool = false }
+
+// Why the clock's deadline counts as missed.
+type Overrun = in_trace(line: Int) | in_real_time
+
+type Damage = unreadable(line: Int) | wrong_byte(line: Int)
+
+// Of each kind of offense, only the first is kept.
+pub type Watch {
+  limits: Limits,
+  started_at: MonotonicTime,
+  lines_read: Int = 0,
+  previous: Micros = 0,  // The previous trace line's timestamp, even if that was rejected.
+  bus: Bus = Bus {},
+  overrun: Overrun? = none,
+  backward_line: Int? = none,
+  damage: Damage? = none,
+  is_out_of_time: Bool = false,
+}
+
+pub fn Watch.new(limits: Limits, now: MonotonicTime) -> Watch { Watch { limits, started_at: now } }
+
+// Takes the target's next line, which is none if it isn't a trace line.
+pub fn Watch.read(edit self, parsed: Line?, now: MonotonicTime) {
+  // A line that's earlier than the previous one is an offense, and does nothing to the bus.
+  claim if parsed is some(line) and line.at < old @previous {
+    @bus == old @bus and @backward_line is not none
+  }
+
+  claim if parsed is some(line) { @previous == line.at } else { @previous == old @previous }
+  claim (@backward_line is not none)
+    == (old @backward_line is not none or (parsed is some(line) and line.at < old @previous))
+
+  // The deadline is missed just when it already was, or this accepted line is past it.
+  claim (@overrun is not none)
+    == (old @overrun is not none
+      or (parsed is some(line)
+        and line.at >= old @previous
+        and old @bus.hold is some(hold)
+        and line.at > hold.since + @limits.deadline.micros()))
+
+  // An accepted line about the clock starts a hold or ends one.
+  claim if parsed is some(line) and line.at >= old @previous and line.event is :clock(level) {
+    (@bus.hold is not none) == (level is :low)
+  }
+
+  claim if old @bus.hold is none and @bus.hold is some(hold) {
+    parsed == Line { at: hold.since, event: :clock(:low) } and hold.seen_at == now
+  }
+
+  // A target can't put off its deadline by printing anything but a release of the clock.
+  claim if old @bus.hold is not none
+      and not (parsed is some(line) and line.event is :clock(:high)) {
+    @bus.hold == old @bus.hold
+  }
+
+  @lines_read += 1
+  line = parsed else {
+    @damage = @damage else :unreadable(@lines_read)
+    return
+  }
+
+  if line.at < replace(edit @previous, line.at) {
+    @backward_line = @backward_line else @lines_read
+  } else {
+    @accept(line, now)
+  }
+}
+
+fn Watch.accept(edit self, line: Line, now: MonotonicTime) {
+  if @bus.hold is some(hold) and line.at - hold.since > @limits.deadline.micros() {
+    @overrun = @overrun else :in_trace(@lines_read)
+  }
+
+  match line.event {
+    :clock(:low) => @bus.hold = @bus.hold else Hold { since: line.at, seen_at: now }
+    :clock(:high) => @bus.hold = none
+    :data_line(level) => @bus.is_data_low = level is :low
+    :byte(sent, seen) => if sent != seen { @damage = @damage else :wrong_byte(@lines_read) }
+  }
+}
+
+// Applies the limits in real time. All that the target printed before `now` has to have been read,
+// or it could be blamed for a hold that it had ended.
+pub fn Watch.check_time(edit self, now: MonotonicTime) {
+  claim (@overrun is not none)
+    == (old @overrun is not none
+      or (@bus.hold is some(hold) and now > hold.seen_at + (@limits.deadline + @limits.slack)))
+  claim @backward_line == old @backward_line and @bus == old @bus
+  claim if now > @due_at() { @must_kill() }
+
+  if @release_due_at() is some(due) and now > due { @overrun = @overrun else :in_real_time }
+  if now > @end_due_at() { @is_out_of_time = true }
+}
+
+// The last moment at which a silent target is still within its limits.
+pub fn Watch.due_at(self) -> MonotonicTime {
+  if @release_due_at() is some(due) { min(due, @end_due_at()) } else { @end_due_at() }
+}
+
+fn Watch.release_due_at(self) -> MonotonicTime? {
+  @bus.hold.map(hold => hold.seen_at + (@limits.deadline + @limits.slack))
+}
+
+fn Watch.end_due_at(self) -> MonotonicTime { @started_at + @limits.time_limit }
+
+pub fn Watch.has_missed_deadline(self) -> Bool { @overrun is not none }
+
+pub fn Watch.must_kill(self) -> Bool { @has_missed_deadline() or @is_out_of_time }
+
+// The order matters, since a target may have done several things wrong. Other damage ranks below a
+// crash or a kill, which can itself cut a line short or leave the bus busy.
+pub fn Watch.finding(self, ending: Ending) -> Finding {
+  claim if @overrun is not none { result.class() is :hung }
+  claim if @overrun is none and @backward_line is not none { result.class() is :corrupted }
+
+  // Nobody is called hung without cause, and no failure passes for a recovery.
+  claim if result.class() is :hung { @overrun is not none or ending is :killed }
+  claim (result.class() is :recovered)
+    == (ending is :exited(0)
+      and @lines_read != 0
+      and @bus.hold is none
+      and not @bus.is_data_low
+      and @overrun is none
+      and @backward_line is none
+      and @damage is none)
+
+  match @overrun {
+    some(:in_trace(line)) => return :held_clock_in_trace(line)
+    some(:in_real_time) => return :held_clock_in_real_time
+    none => {}
+  }
+
+  if @backward_line is some(line) { return :went_backward(line) }
+  match ending {
+    :killed => :outlasted_time_limit
+    :exited(0) => @finding_after_clean_exit()
+    :exited(code) => :exit_code(code)
+    :signaled(number) => :signal(number)
+    :wanted_terminal => :wanted_terminal
+  }
+}
+
+fn Watch.finding_after_clean_exit(self) -> Finding {
+  match @damage {
+    some(:unreadable(line)) => :unreadable(line)
+    some(:wrong_byte(line)) => :wrong_byte(line)
+    none if @lines_read == 0 => :no_trace
+    none if @bus.hold is not none => :left_clock_low
+    none if @bus.is_data_low => :left_data_low
+    none => :bus_idle
+  }
+}
