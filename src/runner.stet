@@ -1,0 +1,135 @@
+// Runs a campaign's targets from one loop, which reads their traces and kills the ones that hang.
+import children { Children }
+import exec
+import streams
+import system
+import tasks
+import ./campaign { Plan }
+import ./findings { Finding }
+import ./schedule { Jobs, Schedule }
+import ./target
+import ./trace
+import ./watch { Ending, Limits, Watch }
+
+// No trace line is nearly this long. Without a limit, a babbling target could use up the memory.
+const max_line_bytes = 4096
+
+pub data Options { simulator: Setting, jobs: Jobs, slack: Duration }
+
+// The fault is the machine's or the operator's, so it mustn't become a plan's class.
+pub data CannotRun { index: Size, reason: Text }
+
+type Slot { watch: Watch, lines: streams.LineReader, is_killed: Bool = false }
+
+// `slots` and `processes` are keyed by the plan's index. A plan keeps its slot until all of its
+// processes are gone.
+type Runner {
+  options: Options,
+  plans: [Plan],
+  schedule: Schedule,
+  slots: Map<Size, Slot>,
+  processes: Children<Size>,
+}
+
+// Returns a finding for each plan, in order.
+pub fn run(plans: [Plan], options: Options) -> List<Finding> {
+  var runner = Runner {
+    options,
+    plans,
+    schedule: Schedule.new(plans.size, options.jobs),
+    slots: Map(),
+    processes: Children<Size>.new(max_queued_bytes: 0),
+  }
+
+  while not runner.schedule.is_done() { runner.run_round() }
+  runner.schedule.findings()
+}
+
+// A round starts at most one target, so that a long run of starts can't delay a kill.
+fn Runner.run_round(edit self) {
+  if @schedule.startable() is some(index) { @launch(index) }
+
+  // The limits are judged as of a moment before the pipes are read. So if this program is held up,
+  // it can't blame a target whose release of the clock is still waiting in its pipe.
+  polled_at = Clock.monotonic()
+  tasks.limit_waits(@time_to_wait(polled_at), () => @processes.wait())
+  while @processes.next() is some(event) { @handle(event) }
+  @kill_overdue(polled_at)
+}
+
+fn Runner.time_to_wait(self, now: MonotonicTime) -> Duration {
+  if @schedule.startable() is not none { return 0s }
+  var wait = forever
+  for _, slot in @slots {
+    if not slot.is_killed { wait = min(wait, slot.watch.due_at() - now + 1us) }
+  }
+
+  max(wait, 0s)
+}
+
+fn Runner.launch(edit self, index: Size) {
+  plan = @plans[index]
+  started = target.start(@options.simulator, plan)
+  if started is :not_runnable { fail CannotRun { index, reason: "it isn't a program" } }
+  if started is :failed(cause) { fail CannotRun { index, reason: "{cause}" } }
+
+  @schedule.start(index)
+  if not @processes.add(index, started, stop: target.kill_at_once) { panic("a plan starts once") }
+  limits = Limits { deadline: plan.deadline, slack: @options.slack, time_limit: plan.time_limit }
+  @slots[index] = Slot {
+    watch: Watch.new(limits, Clock.monotonic()),
+    lines: streams.LineReader.new(max_line_bytes),
+  }
+}
+
+fn Runner.handle(edit self, take event: children.Event<Size>) {
+  match take event {
+    :output(index, bytes) => {
+      edit slot = @slots.get(index) else panic("a running plan has a slot")
+      slot.read(bytes, has_ended: false)
+    }
+    :exited(index, result) => @finish(index, result.status)
+    :error(_, _) | :writable(_) => panic("only a target's output is piped")
+  }
+}
+
+fn Slot.read(edit self, take bytes: List<u8>, has_ended: Bool) {
+  now = Clock.monotonic()
+  loop {
+    has_line = @lines.next_from_buffer(edit bytes, has_ended) catch streams.LineTooLong(_) {
+      @watch.read(none, now)
+      continue
+    }
+
+    if not has_line { return }
+    @watch.read(trace.parse(@lines.line()), now)
+  }
+}
+
+fn Runner.kill_overdue(edit self, now: MonotonicTime) {
+  for index, edit slot in @slots {
+    if slot.is_killed { continue }
+    slot.watch.check_time(now)
+    if slot.watch.must_kill() {
+      @processes.stop(index)
+      slot.is_killed = true
+    }
+  }
+}
+
+fn Runner.finish(edit self, index: Size, status: exec.ExitStatus) {
+  var slot = @slots.swap_remove(index) else panic("a running plan has a slot")
+  slot.read([], has_ended: true)
+  @schedule.finish(index, slot.watch.finding(ending_of(index, status)))
+}
+
+fn ending_of(index: Size, status: exec.ExitStatus) -> Ending {
+  match status {
+    :exited(code) => :exited(code)
+    :killed(signal) => :signaled(signal)
+    :needs_terminal => :wanted_terminal
+    :canceled => :killed
+    :failed(cause) => fail CannotRun { index, reason: "{cause}" }
+    :not_runnable | :timed_out | :too_large => panic("the target started, and was given no limits")
+  }
+}

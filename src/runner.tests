@@ -1,0 +1,134 @@
+import exec { FakeExec, FakeStreams, Script, ScriptStep, Scripts }
+import sim
+import ./campaign
+
+with Exec, Scripts = FakeExec.new(), Net = FakeStreams.new()
+
+// Runs one plan for each script. The deadline is 100 ms, and the time limit is 5 s.
+fn run_scripts(scripts: [Script], jobs: Jobs = 1, slack: Duration = 0s) -> List<Finding> {
+  for script in scripts { Exec.register_once("/bin/target", script) }
+  entries = scripts.map(_ => `{"fault": "stretch", "duration_us": 40}`).join(",")
+  header = `{"seed": 1234567, "deadline_us": 100000, "time_limit_ms": 5000, "plans": [`
+  run(campaign.parse(header + entries + "]}"), Options { simulator: "/bin/target", jobs, slack })
+}
+
+fn prints(text: Str) -> Script { Script { steps: [:stdout(text)] } }
+
+// Its timestamps show no fault, however long it really holds the clock.
+fn stretches(time: Duration) -> Script {
+  Script {
+    steps: [:stdout("1 SCL 0\n"), :sleep(time), :stdout("2 SCL 1\n")],
+    ignores_signals: true,
+  }
+}
+
+test "the simulator is given the fault, its duration and the seed, and leads a group" {
+  expect run_scripts([stretches(1ms)]) == [:bus_idle]
+  expect Exec.calls == [["/bin/target", "stretch", "40", "6457827717110365317"]]
+  expect Exec.start_settings[0].group is :tree(_)
+}
+
+test "a silent target is killed at its deadline" {
+  sim.set_max_delay(0ms)
+  start = Clock.monotonic()
+  expect run_scripts([stretches(1h)]) == [:held_clock_in_real_time]
+  expect 100ms < Clock.monotonic() - start < 105ms
+}
+
+test "a hung target's group is killed before its slot starts another" {
+  expect run_scripts([stretches(1h), stretches(1h), stretches(1ms)])
+    == [:held_clock_in_real_time, :held_clock_in_real_time, :bus_idle]
+  expect Exec.spawn.calls.size == 3
+
+  // At each start, every earlier target's group has been killed, and then been seen to end.
+  expect before Exec.spawn(_, _) {
+    Exec.signal(kind: :kill, group: true).calls.size == Exec.spawn.calls.size
+  }
+
+  expect before Exec.spawn(_, _) {
+    after Exec.signal(_, _, _) returned _ { Exec.wait returned :killed(9) }
+  }
+}
+
+test "a target whose timestamps pass the deadline is killed without waiting" {
+  start = Clock.monotonic()
+  script = Script { steps: [:stdout("0 SCL 0\n100001 SCL 1\n"), :sleep(1h)] }
+  expect run_scripts([script]) == [:held_clock_in_trace(2)]
+  expect Clock.monotonic() - start < 100ms
+}
+
+test "a corrupted target runs on, and is hung if it then holds the clock" {
+  script = Script {
+    steps: [:stdout("9 SDA 0\n5 SDA 1\n"), :sleep(1s), :stdout("10 SCL 0\n"), :sleep(1h)],
+  }
+
+  expect run_scripts([script]) == [:held_clock_in_real_time]
+}
+
+test "chatter doesn't put off the deadline" {
+  var steps = List<ScriptStep>()
+  for at in 0..20 { steps += [:stdout("{at} SCL 0\n"), :sleep(30ms)] }
+  expect run_scripts([Script { steps: steps + [:stdout("20 SCL 1\n")] }])
+    == [:held_clock_in_real_time]
+}
+
+test "slack gives a slow target more real time" {
+  expect run_scripts([stretches(250ms), stretches(350ms)], slack: 200ms)
+    == [:bus_idle, :held_clock_in_real_time]
+}
+
+test "a target that never ends is killed at the time limit" {
+  expect run_scripts([Script { steps: [:stdout("1 SDA 0\n"), :sleep(1h)] }])
+    == [:outlasted_time_limit]
+}
+
+test "a line may come in pieces, end in CR LF, or have no ending" {
+  script = Script { steps: [:stdout("1 SC"), :sleep(1s), :stdout("L 0\r\n2 SCL 1")] }
+  expect run_scripts([script]) == [:bus_idle]
+}
+
+test "a line that's too long is unreadable, and the lines after it still count" {
+  babble = "x".repeat(100_000)
+  scripts = [prints("1 SDA 1\n{babble}"), prints("{babble}\n5 SDA 0\n4 SDA 1\n")]
+  expect run_scripts(scripts) == [:unreadable(2), :went_backward(3)]
+}
+
+test "the slots are all used, and no more" {
+  start = Clock.monotonic()
+  script = Script { steps: [:stdout("1 SDA 1\n"), :sleep(1s)] }
+  expect run_scripts(List.filled(7, script), jobs: 3) == List.filled(7, Finding.bus_idle)
+  expect 3s <= Clock.monotonic() - start < 4s
+}
+
+type Behavior = recovers | hangs | goes_backward | crashes
+
+fn Behavior.script(self) -> Script {
+  match self {
+    :recovers => stretches(20ms)
+    :hangs => stretches(1h)
+    :goes_backward => prints("2 SDA 0\n1 SDA 1\n")
+    :crashes => Script { steps: [:sleep(150ms)], code: 3 }
+  }
+}
+
+table expected(behavior: Behavior) -> Finding {
+  :recovers      => :bus_idle
+  :hangs         => :held_clock_in_real_time
+  :goes_backward => :went_backward(2)
+  :crashes       => :exit_code(3)
+}
+
+type FewJobs = Int where 1 <= it <= 8
+
+test "targets that run together don't affect each other's findings" (
+  behaviors: List<Behavior>,
+  jobs: FewJobs,
+) {
+  expect run_scripts(behaviors.map(behavior => behavior.script()), jobs)
+    == behaviors.map(behavior => expected(behavior))
+  expect Exec.calls.size == behaviors.size
+}
+
+test "a simulator that can't be run stops the campaign" {
+  expect run_scripts([Script { runnable: false }]) fails CannotRun { index: 0, .. }
+}
