@@ -15,6 +15,8 @@ pub data Plan {
   time_limit: Duration,  // The longest that it may run.
 }
 
+pub fn Plan.duration_text(self) -> Text { @duration_us.map(micros => "{micros}") else "forever" }
+
 data CampaignFile is Json {
   seed: u64,
   deadline_us: Positive,

@@ -27,3 +27,21 @@ pub fn Finding.class(self) -> Class {
     :exit_code(_) | :signal(_) | :wanted_terminal => :crashed
   }
 }
+
+pub fn Finding.reason(self) -> Text {
+  match self {
+    :bus_idle => "left the bus idle"
+    :held_clock_in_trace(line) => "held the clock low past its deadline, by line {line}'s timestamp"
+    :held_clock_in_real_time => "held the clock low past its deadline, in real time"
+    :outlasted_time_limit => "was still running at the time limit"
+    :went_backward(line) => "line {line}'s timestamp is earlier than the previous line's"
+    :unreadable(line) => "line {line} isn't a trace line"
+    :wrong_byte(line) => "line {line}'s byte was seen wrong"
+    :left_clock_low => "left the clock low"
+    :left_data_low => "left the data line low"
+    :no_trace => "printed no trace"
+    :exit_code(code) => "exited with code {code}"
+    :signal(number) => "was ended by signal {number}"
+    :wanted_terminal => "tried to use the terminal"
+  }
+}

@@ -6,7 +6,7 @@ import ./campaign { Plan }
 // any that left the group. It also ends with this program, however that's stopped.
 pub fn start(simulator: Setting, plan: Plan) -> exec.StartResult {
   fault = exec.any_argument(plan.fault.name)
-  duration = exec.any_argument(plan.duration_us.map(micros => "{micros}") else "forever")
+  duration = exec.any_argument(plan.duration_text())
   options = exec.Start { output: :pipe, error: :inherit, group: :tree(0s) }
   exec.start("{simulator} {fault} {duration} {plan.seed}", options)
 }
