@@ -41,6 +41,27 @@ test "the report has every plan in order, however many run at once" {
   })
 }
 
+test "each launch, timeout and class is logged" {
+  with_plans(
+    `{"fault": "stretch"}, {"fault": "stretch", "duration_us": 40, "deadline_us": 39}, {"fault": "stretch", "duration_us": 9}`,
+    () => {
+      Exec.register("/bin/target", Script { steps: [:sleep(1h)] }, ["9"])
+      expect run_command("{command} --jobs 1").stderr == """
+        info: launched plan=0 fault="stretch" seed=6457827717110365317
+        warn: clock-hold timeout plan=0 deadline=100ms
+        info: classified plan=0 class="hung" reason="held the clock low past its deadline, in real time"
+        info: launched plan=1 fault="stretch" seed=3203168211198807973
+        warn: clock-hold timeout plan=1 deadline=0.039ms
+        info: classified plan=1 class="hung" reason="held the clock low past its deadline, by line 2's timestamp"
+        info: launched plan=2 fault="stretch" seed=9817491932198370423
+        warn: time limit reached plan=2 limit=5s
+        info: classified plan=2 class="hung" reason="was still running at the time limit"
+
+        """
+    },
+  )
+}
+
 test "the exit code is 0 if every plan recovered, or there are none" {
   with_plans(each(short_stretch, ""), () => { expect run_command(command).exit_code == 0 })
 }

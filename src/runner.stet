@@ -1,6 +1,7 @@
 // Runs a campaign's targets from one loop, which reads their traces and kills the ones that hang.
 import children { Children }
 import exec
+import logging
 import streams
 import system
 import tasks
@@ -75,6 +76,11 @@ fn Runner.launch(edit self, index: Size) {
 
   @schedule.start(index)
   if not @processes.add(index, started, stop: target.kill_at_once) { panic("a plan starts once") }
+  logging.info("launched", [
+    ("plan", "{index}"),
+    ("fault", "{plan.fault.name}"),
+    ("seed", "{plan.seed}"),
+  ])
   limits = Limits { deadline: plan.deadline, slack: @options.slack, time_limit: plan.time_limit }
   @slots[index] = Slot {
     watch: Watch.new(limits, Clock.monotonic()),
@@ -113,6 +119,7 @@ fn Runner.kill_overdue(edit self, now: MonotonicTime) {
     if slot.watch.must_kill() {
       @processes.stop(index)
       slot.is_killed = true
+      log_timeout(@plans[index], slot.watch)
     }
   }
 }
@@ -120,7 +127,27 @@ fn Runner.kill_overdue(edit self, now: MonotonicTime) {
 fn Runner.finish(edit self, index: Size, status: exec.ExitStatus) {
   var slot = @slots.swap_remove(index) else panic("a running plan has a slot")
   slot.read([], has_ended: true)
-  @schedule.finish(index, slot.watch.finding(ending_of(index, status)))
+
+  // A target can pass its deadline by its timestamps and exit, before there's a chance to kill it.
+  if not slot.is_killed and slot.watch.has_missed_deadline() {
+    log_timeout(@plans[index], slot.watch)
+  }
+
+  finding = slot.watch.finding(ending_of(index, status))
+  @schedule.finish(index, finding)
+  logging.info("classified", [
+    ("plan", "{index}"),
+    ("class", "{finding.class().name}"),
+    ("reason", "{finding.reason()}"),
+  ])
+}
+
+fn log_timeout(plan: Plan, watch: Watch) {
+  if watch.has_missed_deadline() {
+    logging.warn("clock-hold timeout", [("plan", "{plan.index}"), ("deadline", "{plan.deadline}")])
+  } else {
+    logging.warn("time limit reached", [("plan", "{plan.index}"), ("limit", "{plan.time_limit}")])
+  }
 }
 
 fn ending_of(index: Size, status: exec.ExitStatus) -> Ending {
