@@ -49,23 +49,50 @@ pub fn run(plans: [Plan], options: Options) -> List<Finding> {
 // A round starts at most one target, so that a long run of starts can't delay a kill.
 fn Runner.run_round(edit self) {
   if @schedule.startable() is some(index) { @launch(index) }
-
-  // The limits are judged as of a moment before the pipes are read. So if this program is held up,
-  // it can't blame a target whose release of the clock is still waiting in its pipe.
-  polled_at = Clock.monotonic()
-  tasks.limit_waits(@time_to_wait(polled_at), () => @processes.wait())
+  tasks.limit_waits(@time_to_wait(), () => @processes.wait())
   while @processes.next() is some(event) { @handle(event) }
-  @kill_overdue(polled_at)
+
+  // If this program was held up, an overdue target's release of the clock may still be in its pipe.
+  now = Clock.monotonic()
+  if now > @next_due_at() { @catch_up() }
+  @kill_overdue(now)
 }
 
-fn Runner.time_to_wait(self, now: MonotonicTime) -> Duration {
+fn Runner.time_to_wait(self) -> Duration {
   if @schedule.startable() is not none { return 0s }
-  var wait = forever
+  max(@next_due_at() - Clock.monotonic() + 1us, 0s)
+}
+
+fn Runner.next_due_at(self) -> MonotonicTime {
+  var earliest = MonotonicTime.distant_future()
   for _, slot in @slots {
-    if not slot.is_killed { wait = min(wait, slot.watch.due_at() - now + 1us) }
+    if not slot.is_killed { earliest = min(earliest, slot.watch.due_at()) }
   }
 
-  max(wait, 0s)
+  earliest
+}
+
+// Handles all that the targets have done so far. One `wait` isn't enough, since the runtime learns
+// of ready pipes a batch at a time, and only while this task is asleep. One read does empty a pipe,
+// so each is paused after that, or a target that never stops printing could put off every kill.
+fn Runner.catch_up(edit self) {
+  var paused = List<Size>(), is_quiet = false
+  while not is_quiet {
+    _ = tasks.sleep(1ms)
+    tasks.limit_waits(0s, () => @processes.wait())
+    is_quiet = true
+    while @processes.next() is some(event) {
+      is_quiet = false
+      if event is :output(index, _) {
+        @processes.pause(index, :output, on: true)
+        paused.push(index)
+      }
+
+      @handle(event)
+    }
+  }
+
+  for index in paused { @processes.pause(index, :output, on: false) }
 }
 
 fn Runner.launch(edit self, index: Size) {
