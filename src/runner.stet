@@ -30,6 +30,7 @@ type Runner {
   schedule: Schedule,
   slots: Map<Size, Slot>,
   processes: Children<Size>,
+  is_machine_full: Bool = false,  // The system refused a start, and no target has ended since.
 }
 
 // Returns a finding for each plan, in order.
@@ -48,7 +49,7 @@ pub fn run(plans: [Plan], options: Options) -> List<Finding> {
 
 // A round starts at most one target, so that a long run of starts can't delay a kill.
 fn Runner.run_round(edit self) {
-  if @schedule.startable() is some(index) { @launch(index) }
+  if @startable() is some(index) { @launch(index) }
   tasks.limit_waits(@time_to_wait(), () => @processes.wait())
   while @processes.next() is some(event) { @handle(event) }
 
@@ -58,8 +59,12 @@ fn Runner.run_round(edit self) {
   @kill_overdue(now)
 }
 
+fn Runner.startable(self) -> Size? {
+  if @is_machine_full { none } else { @schedule.startable() }
+}
+
 fn Runner.time_to_wait(self) -> Duration {
-  if @schedule.startable() is not none { return 0s }
+  if @startable() is not none { return 0s }
   max(@next_due_at() - Clock.monotonic() + 1us, 0s)
 }
 
@@ -98,6 +103,15 @@ fn Runner.catch_up(edit self) {
 fn Runner.launch(edit self, index: Size) {
   plan = @plans[index]
   started = target.start(@options.simulator, plan)
+  if started is :failed(:too_many | :busy) and not @slots.is_empty() {
+    logging.warn("no room for another process yet", [
+      ("plan", "{index}"),
+      ("running", "{@slots.size}"),
+    ])
+    @is_machine_full = true
+    return
+  }
+
   if started is :not_runnable { fail CannotRun { index, reason: "it isn't a program" } }
   if started is :failed(cause) { fail CannotRun { index, reason: "{cause}" } }
 
@@ -162,6 +176,7 @@ fn Runner.finish(edit self, index: Size, status: exec.ExitStatus) {
 
   finding = slot.watch.finding(ending_of(index, status))
   @schedule.finish(index, finding)
+  @is_machine_full = false
   logging.info("classified", [
     ("plan", "{index}"),
     ("class", "{finding.class().name}"),

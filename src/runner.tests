@@ -4,12 +4,16 @@ import ./campaign
 
 with Exec, Scripts = FakeExec.new(), Net = FakeStreams.new()
 
-// Runs one plan for each script. The deadline is 100 ms, and the time limit is 5 s.
-fn run_scripts(scripts: [Script], jobs: Jobs = 1, slack: Duration = 0s) -> List<Finding> {
+// Makes one plan for each script. The deadline is 100 ms, and the time limit is 5 s.
+fn register(scripts: [Script]) -> List<Plan> {
   for script in scripts { Exec.register_once("/bin/target", script) }
   entries = scripts.map(_ => `{"fault": "stretch", "duration_us": 40}`).join(",")
   header = `{"seed": 1234567, "deadline_us": 100000, "time_limit_ms": 5000, "plans": [`
-  run(campaign.parse(header + entries + "]}"), Options { simulator: "/bin/target", jobs, slack })
+  campaign.parse(header + entries + "]}")
+}
+
+fn run_scripts(scripts: [Script], jobs: Jobs = 1, slack: Duration = 0s) -> List<Finding> {
+  run(register(scripts), Options { simulator: "/bin/target", jobs, slack })
 }
 
 fn prints(text: Str) -> Script { Script { steps: [:stdout(text)] } }
@@ -131,4 +135,24 @@ test "targets that run together don't affect each other's findings" (
 
 test "a simulator that can't be run stops the campaign" {
   expect run_scripts([Script { runnable: false }]) fails CannotRun { index: 0, .. }
+}
+
+test "a start that the system has no room for waits until a target ends" {
+  plans = register([stretches(50ms), stretches(50ms)])
+  (found, _) = tasks.all(
+    () => run(plans, Options { simulator: "/bin/target", jobs: 2, slack: 0s }),
+    () => {
+      while Exec.spawn never called { _ = tasks.sleep(1ms) }
+      Exec.spawn.answer_next(:failed(each(:too_many, :busy)))
+    },
+  )
+
+  expect found == [:bus_idle, :bus_idle]
+  expect Exec.spawn.calls.size == 3
+  expect before Exec.spawn(_, _) { Exec.spawn.calls.size < 2 or Exec.wait returned :exited(0) }
+}
+
+test "with no target to wait for, a refused start stops the campaign" {
+  Exec.spawn.answer_next(:failed(:too_many))
+  expect run_scripts([stretches(1ms)]) fails CannotRun { index: 0, .. }
 }
