@@ -156,3 +156,23 @@ test "with no target to wait for, a refused start stops the campaign" {
   Exec.spawn.answer_next(:failed(:too_many))
   expect run_scripts([stretches(1ms)]) fails CannotRun { index: 0, .. }
 }
+
+test "whatever happens to the processes, the campaign ends and no fault passes for a recovery" {
+  behaviors: List<Behavior> = [:hangs, :recovers, :goes_backward, :crashes]
+  plans = register(behaviors.map(behavior => behavior.script()))
+  simulate(() => {
+    // A start may fail, which rightly stops the campaign.
+    found = run(plans, Options {
+      simulator: "/bin/target",
+      jobs: 2,
+      slack: 0s,
+    }) catch CannotRun(_) {
+      return
+    }
+
+    expect found.size == 4
+    for index, finding in found {
+      if finding.class() is :recovered { expect behaviors[index] is :recovers }
+    }
+  })
+}
