@@ -14,6 +14,7 @@ pub fn for_plan(campaign_seed: u64, index: Size) -> u64 {
   first = fold(state, 30) *% first_factor
   second = fold(first, 27) *% second_factor
 
+  // Each of the three products is undone by its factor's inverse.
   proof product_is_undone(number, step, step_inverse)
   proof product_is_undone(fold(state, 30), first_factor, first_inverse)
   proof product_is_undone(fold(first, 27), second_factor, second_inverse)
@@ -59,15 +60,6 @@ proof fn product_is_undone(word: u64, factor: u64, inverse: u64) {
   require Int(factor) * Int(inverse) % (1 << 64) == 1
 
   claim (word *% factor) *% inverse == word
-
-  spec modulus = 1 << 64
-  spec inverse_wraps = Int(factor) * Int(inverse) / modulus
-  spec word_wraps = Int(word) * Int(factor) / modulus
-  spec product = Int(word *% factor)
-  prove Int(factor) * Int(inverse) == inverse_wraps * modulus + 1
-  prove Int(word) * Int(factor) == word_wraps * modulus + product
-  prove product * Int(inverse)
-    == (Int(word) * inverse_wraps - word_wraps * Int(inverse)) * modulus + Int(word)
 }
 
 test "the seeds are SplitMix64's published outputs" {
