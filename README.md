@@ -67,8 +67,8 @@ Proved:
   hung, whatever else it printed and however it ended.
 - A target is only recovered if it exited with 0, missed no deadline, never went back in time and
   released the clock.
-- The schedule never counts more plans as running than its limit, starts and finishes each at most
-  once, and is only done when every plan has one finding.
+- The schedule never counts more plans as running than its limit, and is only done when every plan
+  has one finding. That a plan starts and finishes at most once is checked on every call.
 
 Only tested: reading the campaign and the trace lines, the other causes of each class, the report
 and the log, and the loop that connects those rules to real processes. That includes that the time

@@ -70,6 +70,8 @@ pub fn Watch.read(edit self, parsed: Line?, now: MonotonicTime) {
     @bus.hold == old @bus.hold
   }
 
+  claim @limits == old @limits
+
   @lines_read += 1
   line = parsed else {
     @damage = @damage else :unreadable(@lines_read)
@@ -102,7 +104,7 @@ pub fn Watch.check_time(edit self, now: MonotonicTime) {
   claim (@overrun is not none)
     == (old @overrun is not none
       or (@bus.hold is some(hold) and now > hold.seen_at + (@limits.deadline + @limits.slack)))
-  claim @backward_line == old @backward_line and @bus == old @bus
+  claim @backward_line == old @backward_line and @bus == old @bus and @limits == old @limits
   claim if now > @due_at() { @must_kill() }
 
   if @release_due_at() is some(due) and now > due { @overrun = @overrun else :in_real_time }
