@@ -15,7 +15,7 @@
 7. A plan is never called recovered unless its target ended well and left the bus idle.
 
 ## Other rules
-- A hold of exactly the deadline is in time. A second `SCL 0` doesn't restart it.
+- A hold of exactly the deadline is in time. A second `SCL 0` doesn't restart it. If the trace went back in time during a hold, the hold counts from the earliest timestamp of its accepted `SCL 0` lines.
 - In real time, a hold counts from when its line is read. Before a kill, all that the targets have printed is read, so suspending this program doesn't make them hung.
 - A corrupted target isn't killed, since it may yet hold the clock and be hung.
 - A kill is SIGKILL, with no warning. When a target's main process ends, whatever it started is killed too, even outside its group.

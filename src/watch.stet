@@ -65,9 +65,16 @@ pub fn Watch.read(edit self, parsed: Line?, now: MonotonicTime) {
   }
 
   // A target can't put off its deadline by printing anything but a release of the clock.
-  claim if old @bus.hold is not none
+  claim if old @bus.hold is some(held)
       and not (parsed is some(line) and line.event is :clock(:high)) {
-    @bus.hold == old @bus.hold
+    @bus.hold is some(hold)
+      and hold.seen_at == held.seen_at
+      and hold.since
+        == if parsed is some(line) and line.at >= old @previous and line.event is :clock(:low) {
+          min(held.since, line.at)
+        } else {
+          held.since
+        }
   }
 
   claim @limits == old @limits
@@ -91,7 +98,11 @@ fn Watch.accept(edit self, line: Line, now: MonotonicTime) {
   }
 
   match line.event {
-    :clock(:low) => @bus.hold = @bus.hold else Hold { since: line.at, seen_at: now }
+    :clock(:low) => if edit @bus.hold is some(hold) {
+      hold.since = min(hold.since, line.at)  // The trace may have gone back in time meanwhile.
+    } else {
+      @bus.hold = Hold { since: line.at, seen_at: now }
+    }
     :clock(:high) => @bus.hold = none
     :data_line(level) => @bus.is_data_low = level is :low
     :byte(sent, seen) => if sent != seen { @damage = @damage else :wrong_byte(@lines_read) }

@@ -56,6 +56,16 @@ test "one timestamp far in the future doesn't hide a later hold" {
   expect judge("9000000 SDA 1; 10 SDA 1; 20 SCL 0; 500 SCL 1") == :held_clock_in_trace(4)
 }
 
+test "nor does it if the clock went low at that timestamp" {
+  expect judge("9000000 SCL 0; 10 SDA 1; 20 SCL 0; 121 SCL 1") == :held_clock_in_trace(4)
+  expect judge("9000000 SCL 0; 10 SDA 1; 20 SCL 0; 120 SCL 1") == :went_backward(2)
+
+  // A long search found this one, on which the class differed from the model's.
+  expect judge(
+    "60 SCL 0; 40 SDA 0; 40 SCL 0; 20 SCL 0; 60 SCL 0; 80 SCL 0; 100 BYTE 01 03; 160 SCL 0"
+  ) == :held_clock_in_trace(8)
+}
+
 test "a clean exit isn't enough" {
   expect judge("") == :no_trace
   expect judge("1 SCL 0") == :left_clock_low
