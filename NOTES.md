@@ -19,7 +19,7 @@
 - In real time, a hold counts from when its line is read. Before a kill, all that the targets have printed is read, so suspending this program doesn't make them hung.
 - A corrupted target isn't killed, since it may yet hold the clock and be hung.
 - A kill is SIGKILL, with no warning. When a target's main process ends, whatever it started is killed too, even outside its group.
-- A blank line, or one of over 4,096 bytes, isn't a trace line. A last line needs no line ending. The simulator's standard error is passed through.
+- A blank line, or one of over 4,096 bytes with its line ending, isn't a trace line. A last line needs no line ending. The simulator's standard error is passed through.
 - A simulator that can't be started stops the campaign, with exit code 2 and no report, since that says nothing about a plan. But if the system is out of processes or descriptors, the plan waits for a running target to end.
 - Stopping this program, by any signal, kills the targets and gives no report. The log has the classes so far.
 - An unknown name in the campaign file is an error. A campaign with no plans gives an empty report and exit code 0.

@@ -81,9 +81,47 @@ test "slack gives a slow target more real time" {
     == [:bus_idle, :held_clock_in_real_time]
 }
 
+// It holds the clock for every other millisecond, and ends after about a second.
+fn keeps_printing() -> Script {
+  var steps = List<ScriptStep>()
+  for at in 0..500 {
+    steps += [:stdout("{at} SCL 0\n"), :sleep(1ms), :stdout("{at} SCL 1\n"), :sleep(1ms)]
+  }
+
+  Script { steps }
+}
+
+// A pipe that stayed paused would only be read again when its target ended.
+test "a healthy target that's printing while another is killed still recovers" {
+  expect run_scripts([stretches(1h), keeps_printing(), stretches(1h), keeps_printing()], jobs: 3)
+    == [:held_clock_in_real_time, :bus_idle, :held_clock_in_real_time, :bus_idle]
+  expect Exec.signal(kind: :kill, group: true).calls.size == 2
+}
+
+test "a target that keeps printing doesn't put off another's kill" {
+  sim.set_max_delay(0ms)
+  plans = register([stretches(1h), keeps_printing()])
+  (found, _) = tasks.all(
+    () => run(plans, Options { simulator: "/bin/target", jobs: 2, slack: 0s }),
+    () => {
+      _ = tasks.sleep(110ms)
+      expect Exec.wait returned :killed(9)
+    },
+  )
+
+  expect found == [:held_clock_in_real_time, :bus_idle]
+}
+
 test "a target that never ends is killed at the time limit" {
   expect run_scripts([Script { steps: [:stdout("1 SDA 0\n"), :sleep(1h)] }])
     == [:outlasted_time_limit]
+}
+
+test "the time limit counts from a target's own start, and has no slack" {
+  sim.set_max_delay(0ms)
+  scripts =
+    [4990ms, 4990ms, 5010ms].map(time => Script { steps: [:stdout("1 SDA 1\n"), :sleep(time)] })
+  expect run_scripts(scripts, slack: 1s) == [:bus_idle, :bus_idle, :outlasted_time_limit]
 }
 
 test "a line may come in pieces, end in CR LF, or have no ending" {
@@ -95,6 +133,16 @@ test "a line that's too long is unreadable, and the lines after it still count" 
   babble = "x".repeat(100_000)
   scripts = [prints("1 SDA 1\n{babble}"), prints("{babble}\n5 SDA 0\n4 SDA 1\n")]
   expect run_scripts(scripts) == [:unreadable(2), :went_backward(3)]
+}
+
+test "a line may have 4,096 bytes with its ending, and no more" {
+  ending = each("\n", "\r\n", "")
+  scripts = [4096, 4097].map(size => prints("1 SDA 1{ending}".pad_start(size)))
+  expect run_scripts(scripts) == [:bus_idle, :unreadable(1)]
+}
+
+test "a blank line is unreadable" {
+  expect run_scripts([prints("1 SDA 1\n\n2 SDA 1\n")]) == [:unreadable(2)]
 }
 
 test "the slots are all used, and no more" {
