@@ -1,5 +1,6 @@
 // These tests run the real main on a simulated machine.
 import exec { Script }
+import sim
 import server/scenarios { CommandResult, run_command, start_command }
 
 with scenarios
@@ -64,6 +65,56 @@ test "each launch, timeout and class is logged" {
 
 test "the exit code is 0 if every plan recovered, or there are none" {
   with_plans(each(short_stretch, ""), () => { expect run_command(command).exit_code == 0 })
+}
+
+// Its duration chooses the script that a test registers for "9".
+const custom = `{"fault": "stretch", "duration_us": 9}`
+
+test "one plan that didn't recover makes the exit code 1" {
+  other = each(
+    `{"fault": "stretch"}`,
+    `{"fault": "stuck_low", "duration_us": 7}`,
+    `{"fault": "stuck_high", "duration_us": 7}`,
+  )
+  with_plans("{short_stretch}, {other}, {short_stretch}", () => {
+    expect run_command(command).exit_code == 1
+  })
+}
+
+test "--slack is added to the deadline in real time, and is 0 by default" {
+  (option, held, class) = each(
+    ("", 98ms, "recovered"),
+    ("", 105ms, "hung"),
+    ("--slack 200ms", 298ms, "recovered"),
+    ("--slack 200ms", 305ms, "hung"),
+  )
+  with_plans(custom, () => {
+    sim.set_max_delay(0ms)
+    script = Script { steps: [:stdout("1 SCL 0\n"), :sleep(held), :stdout("2 SCL 1\n")] }
+    Exec.register("/bin/target", script, ["9"])
+    expect run_command("{command} {option}").stdout.contains("1 {class}")
+  })
+}
+
+test "--slack isn't added to the deadline for timestamps" {
+  with_plans(`{"fault": "stretch", "duration_us": 40, "deadline_us": 39}`, () => {
+    expect run_command("{command} --slack 1s").stdout.contains("by line 2's timestamp")
+  })
+}
+
+test "as many targets run at once as --jobs says, which is 4 by default" {
+  (option, jobs) = each(("", 4), ("--jobs 1", 1), ("--jobs 7", 7), ("-j 2", 2))
+  with_plans(List.filled(9, custom).join(","), () => {
+    Exec.register("/bin/target", Script { steps: [:stdout("1 SDA 1\n"), :sleep(1s)] }, ["9"])
+    process = start_command("{command} {option}")
+
+    // Each target takes a second, so they start in batches.
+    scenarios.wait(500ms)
+    expect Exec.calls.size == jobs
+    scenarios.wait(1s)
+    expect Exec.calls.size == min(2 * jobs, 9)
+    expect process.wait_for_exit(1m) == 0
+  })
 }
 
 test "a mistake in the campaign is reported before any target starts" {

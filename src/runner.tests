@@ -26,10 +26,11 @@ fn stretches(time: Duration) -> Script {
   }
 }
 
-test "the simulator is given the fault, its duration and the seed, and leads a group" {
+test "the simulator is given the fault, its duration and the seed, a group and our standard error" {
   expect run_scripts([stretches(1ms)]) == [:bus_idle]
   expect Exec.calls == [["/bin/target", "stretch", "40", "6457827717110365317"]]
   expect Exec.start_settings[0].group is :tree(_)
+  expect Exec.start_settings[0].error is :inherit
 }
 
 test "a silent target is killed at its deadline" {

@@ -5,7 +5,7 @@ set -eu
 cat > target <<'END'
 #!/bin/sh
 case $2 in
-  1) printf '0 SCL 0\n40 SCL 1\n' ;;
+  1) printf '0 SCL 0\n40 SCL 1\n'; echo 'a remark of the simulator' >&2 ;;
   2) printf '5 SDA 0\n4 SDA 1\n' ;;
   3) printf '5 SDA 0\n4 SDA 1\n6 SCL 0\n'; sleep 60 ;;
   4) printf '5 SCL 0\n1'; kill -KILL $$ ;;
@@ -19,7 +19,7 @@ plans=$(seq -s , -f '{"fault": "stretch", "duration_us": %g}' 7)
 echo '{"seed": 1, "deadline_us": 1000000, "time_limit_ms": 5000, "plans": ['"$plans"']}' > c.json
 
 code=0
-"$PROGRAM" c.json --simulator ./target --jobs 7 > report || code=$?
+"$PROGRAM" c.json --simulator ./target --jobs 7 > report 2> log || code=$?
 test "$code" = 1
 tr -s ' ' < report | cut -d ' ' -f 1,5- | sed -n 2,8p > found
 diff - found <<'END'
@@ -31,3 +31,4 @@ diff - found <<'END'
 5 hung was still running at the time limit
 6 hung was still running at the time limit
 END
+grep -qx 'a remark of the simulator' log
