@@ -34,7 +34,12 @@ pub type Watch {
   is_out_of_time: Bool = false,
 }
 
-pub fn Watch.new(limits: Limits, now: MonotonicTime) -> Watch { Watch { limits, started_at: now } }
+pub fn Watch.new(limits: Limits, now: MonotonicTime) -> Watch {
+  claim result.limits == limits and result.started_at == now
+  claim result.overrun is none and not result.is_out_of_time
+
+  Watch { limits, started_at: now }
+}
 
 // Takes the target's next line, which is none if it isn't a trace line.
 pub fn Watch.read(edit self, parsed: Line?, now: MonotonicTime) {
@@ -77,7 +82,9 @@ pub fn Watch.read(edit self, parsed: Line?, now: MonotonicTime) {
         }
   }
 
-  claim @limits == old @limits
+  // Nothing that a target prints brings its time limit closer, or puts it off.
+  claim @limits == old @limits and @started_at == old @started_at
+  claim @is_out_of_time == old @is_out_of_time
 
   @lines_read += 1
   line = parsed else {
@@ -115,8 +122,11 @@ pub fn Watch.check_time(edit self, now: MonotonicTime) {
   claim (@overrun is not none)
     == (old @overrun is not none
       or (@bus.hold is some(hold) and now > hold.seen_at + (@limits.deadline + @limits.slack)))
-  claim @backward_line == old @backward_line and @bus == old @bus and @limits == old @limits
-  claim if now > @due_at() { @must_kill() }
+  claim @is_out_of_time == (old @is_out_of_time or now > @started_at + @limits.time_limit)
+  claim identical(self, Watch { ..old self, overrun: @overrun, is_out_of_time: @is_out_of_time })
+
+  // An overdue target has to be killed, and one that's within its limits is spared.
+  claim @must_kill() == (old @must_kill() or now > @due_at())
 
   if @release_due_at() is some(due) and now > due { @overrun = @overrun else :in_real_time }
   if now > @end_due_at() { @is_out_of_time = true }
@@ -124,6 +134,12 @@ pub fn Watch.check_time(edit self, now: MonotonicTime) {
 
 // The last moment at which a silent target is still within its limits.
 pub fn Watch.due_at(self) -> MonotonicTime {
+  claim result == match @bus.hold {
+    some(hold) =>
+      min(hold.seen_at + (@limits.deadline + @limits.slack), @started_at + @limits.time_limit)
+    none => @started_at + @limits.time_limit
+  }
+
   if @release_due_at() is some(due) { min(due, @end_due_at()) } else { @end_due_at() }
 }
 
@@ -135,7 +151,12 @@ fn Watch.end_due_at(self) -> MonotonicTime { @started_at + @limits.time_limit }
 
 pub fn Watch.has_missed_deadline(self) -> Bool { @overrun is not none }
 
-pub fn Watch.must_kill(self) -> Bool { @has_missed_deadline() or @is_out_of_time }
+pub fn Watch.must_kill(self) -> Bool {
+  // No other offense gets a target killed, since a corrupted one may yet be hung.
+  claim result == (@overrun is not none or @is_out_of_time)
+
+  @has_missed_deadline() or @is_out_of_time
+}
 
 // The order matters, since a target may have done several things wrong. Other damage ranks below a
 // crash or a kill, which can itself cut a line short or leave the bus busy.

@@ -31,6 +31,8 @@ test "a silent hold is overdue once its deadline and the slack have passed" {
 test "with the clock released, only the time limit applies" {
   var watch = watching("10 SCL 0; 20 SCL 1; 30 SDA 0")
   expect watch.due_at() == watch.started_at + 1s
+  watch.check_time(watch.due_at())
+  expect not watch.must_kill()
   watch.check_time(watch.due_at() + 1us)
   expect watch.must_kill() and watch.finding(:killed) == :outlasted_time_limit
 }
