@@ -1,6 +1,7 @@
 // Follows one target's trace, and decides when it has to be killed and what class it's in.
 import ./findings { Finding }
 import ./trace { Line, Micros }
+import ./trace_rules as rules
 
 pub data Limits {
   deadline: Duration,    // The longest that the clock may be held low.
@@ -32,17 +33,26 @@ pub type Watch {
   backward_line: Int? = none,
   damage: Damage? = none,
   is_out_of_time: Bool = false,
+  trace: ProofOnly<List<Line?>> = proof_only([]),  // All that `read` was given.
 }
+  // What's kept here is true of the whole trace.
+  claim @lines_read == @trace.size and @previous == rules.last_timestamp(@trace)
+  claim (@backward_line is none) == rules.is_in_order(@trace)
+  claim (@bus.hold is not none) == rules.leaves_clock_low(rules.accepted(@trace))
+  claim @bus.is_data_low == rules.leaves_data_low(rules.accepted(@trace))
+  claim (@damage is not none) == (@trace.has(none) or rules.has_wrong_byte(rules.accepted(@trace)))
 
 pub fn Watch.new(limits: Limits, now: MonotonicTime) -> Watch {
   claim result.limits == limits and result.started_at == now
-  claim result.overrun is none and not result.is_out_of_time
+  claim result.trace.size == 0 and result.overrun is none and not result.is_out_of_time
 
   Watch { limits, started_at: now }
 }
 
 // Takes the target's next line, which is none if it isn't a trace line.
 pub fn Watch.read(edit self, parsed: Line?, now: MonotonicTime) {
+  claim @trace == old @trace + [parsed]
+
   // A line that's earlier than the previous one is an offense, and does nothing to the bus.
   claim if parsed is some(line) and line.at < old @previous {
     @bus == old @bus and @backward_line is not none
@@ -86,6 +96,7 @@ pub fn Watch.read(edit self, parsed: Line?, now: MonotonicTime) {
   claim @limits == old @limits and @started_at == old @started_at
   claim @is_out_of_time == old @is_out_of_time
 
+  @trace = proof_only(@trace + [parsed])
   @lines_read += 1
   line = parsed else {
     @damage = @damage else :unreadable(@lines_read)
@@ -94,25 +105,30 @@ pub fn Watch.read(edit self, parsed: Line?, now: MonotonicTime) {
 
   if line.at < replace(edit @previous, line.at) {
     @backward_line = @backward_line else @lines_read
-  } else {
-    @accept(line, now)
+    return
   }
-}
 
-fn Watch.accept(edit self, line: Line, now: MonotonicTime) {
   if @bus.hold is some(hold) and line.at - hold.since > @limits.deadline.micros() {
     @overrun = @overrun else :in_trace(@lines_read)
   }
 
+  if line.event is :byte(sent, seen) and sent != seen {
+    @damage = @damage else :wrong_byte(@lines_read)
+  }
+
+  @bus.apply(line, now)
+}
+
+fn Bus.apply(edit self, line: Line, now: MonotonicTime) {
   match line.event {
-    :clock(:low) => if edit @bus.hold is some(hold) {
+    :clock(:low) => if edit @hold is some(hold) {
       hold.since = min(hold.since, line.at)  // The trace may have gone back in time meanwhile.
     } else {
-      @bus.hold = Hold { since: line.at, seen_at: now }
+      @hold = Hold { since: line.at, seen_at: now }
     }
-    :clock(:high) => @bus.hold = none
-    :data_line(level) => @bus.is_data_low = level is :low
-    :byte(sent, seen) => if sent != seen { @damage = @damage else :wrong_byte(@lines_read) }
+    :clock(:high) => @hold = none
+    :data_line(level) => @is_data_low = level is :low
+    :byte(_, _) => {}
   }
 }
 
@@ -161,19 +177,34 @@ pub fn Watch.must_kill(self) -> Bool {
 // The order matters, since a target may have done several things wrong. Other damage ranks below a
 // crash or a kill, which can itself cut a line short or leave the bus busy.
 pub fn Watch.finding(self, ending: Ending) -> Finding {
-  claim if @overrun is not none { result.class() is :hung }
-  claim if @overrun is none and @backward_line is not none { result.class() is :corrupted }
+  // README.md's table of classes.
+  spec lines = rules.accepted(@trace)
+  claim result.class()
+    == if @overrun is not none {
+      :hung
+    } else if not rules.is_in_order(@trace) {
+      :corrupted
+    } else if ending is :killed {
+      :hung
+    } else if ending is not :exited(0) {
+      :crashed
+    } else if @trace.size == 0
+        or @trace.has(none)
+        or rules.has_wrong_byte(lines)
+        or rules.leaves_clock_low(lines)
+        or rules.leaves_data_low(lines) {
+          :corrupted
+        } else {
+          :recovered
+        }
 
-  // Nobody is called hung without cause, and no failure passes for a recovery.
-  claim if result.class() is :hung { @overrun is not none or ending is :killed }
-  claim (result.class() is :recovered)
-    == (ending is :exited(0)
-      and @lines_read != 0
-      and @bus.hold is none
-      and not @bus.is_data_low
-      and @overrun is none
-      and @backward_line is none
-      and @damage is none)
+  // No failure passes for a recovery. This is about the lines as they were printed, so a mistake
+  // about which are accepted can't hide one.
+  claim if result.class() is :recovered {
+    ending is :exited(0) and @trace.size > 0 and rules.is_harmless(@trace)
+  } by {
+    rules.a_clean_trace_is_harmless(@trace)
+  }
 
   match @overrun {
     some(:in_trace(line)) => return :held_clock_in_trace(line)
