@@ -46,6 +46,25 @@ pub spec fn leaves_clock_low(lines: [Line]) -> Bool {
   any low in 0..lines.size { holds_clock(lines, low, lines.size) }
 }
 
+// Some line finds the clock still held, more than `deadline_us` after one that pulled it low.
+pub spec fn holds_too_long(lines: [Line], deadline_us: Int) -> Bool {
+  any late in 0..lines.size {
+    any low in 0..late {
+      holds_clock(lines, low, late) and lines[late].at > lines[low].at + deadline_us
+    }
+  }
+}
+
+// The clock is still held, and `since` is the earliest timestamp that pulled it low in this hold.
+pub spec fn is_held_since(lines: [Line], since: Int) -> Bool {
+  (any low in 0..lines.size {
+    holds_clock(lines, low, lines.size) and lines[low].at == since
+  })
+    and every low in 0..lines.size {
+      if holds_clock(lines, low, lines.size) { since <= lines[low].at }
+    }
+}
+
 pub spec fn leaves_data_low(lines: [Line]) -> Bool {
   any low in 0..lines.size {
     lines[low].event is :data_line(:low)

@@ -41,6 +41,10 @@ pub type Watch {
   claim (@bus.hold is not none) == rules.leaves_clock_low(rules.accepted(@trace))
   claim @bus.is_data_low == rules.leaves_data_low(rules.accepted(@trace))
   claim (@damage is not none) == (@trace.has(none) or rules.has_wrong_byte(rules.accepted(@trace)))
+  claim if @bus.hold is some(hold) { rules.is_held_since(rules.accepted(@trace), hold.since) }
+  claim @overrun is some(:in_real_time)
+    or (@overrun is not none)
+      == rules.holds_too_long(rules.accepted(@trace), @limits.deadline.micros())
 
 pub fn Watch.new(limits: Limits, now: MonotonicTime) -> Watch {
   claim result.limits == limits and result.started_at == now
@@ -69,6 +73,9 @@ pub fn Watch.read(edit self, parsed: Line?, now: MonotonicTime) {
         and line.at >= old @previous
         and old @bus.hold is some(hold)
         and line.at > hold.since + @limits.deadline.micros()))
+
+  // Only a check of the time can blame a target in real time.
+  claim (@overrun is some(:in_real_time)) == (old @overrun is some(:in_real_time))
 
   // An accepted line about the clock starts a hold or ends one.
   claim if parsed is some(line) and line.at >= old @previous and line.event is :clock(level) {
