@@ -32,9 +32,23 @@ type Runner {
   processes: Children<Size>,
   is_machine_full: Bool = false,  // The system refused a start, and no target has ended since.
 }
+  claim @schedule.stages.size == @plans.size and @schedule.jobs == @options.jobs
+  claim @slots.size == @schedule.running
+
+  // A slot belongs to a running plan, whose target is held to that plan's own limits.
+  claim every index, slot in @slots {
+    index < @plans.size
+      and @schedule.stages[index] is :running
+      and slot.watch.limits.deadline == @plans[index].deadline
+      and slot.watch.limits.time_limit == @plans[index].time_limit
+      and slot.watch.limits.slack == @options.slack
+  }
 
 // Returns a finding for each plan, in order.
 pub fn run(plans: [Plan], options: Options) -> List<Finding> {
+  claim if succeeds { result.size == plans.size }
+  claim never uses target.start except [Runner.launch]
+
   var runner = Runner {
     options,
     plans,
@@ -101,6 +115,13 @@ fn Runner.catch_up(edit self) {
 }
 
 fn Runner.launch(edit self, index: Size) {
+  // A target is only started for a plan that hasn't run, and into a free slot.
+  proved require index < @plans.size and @schedule.stages[index] is :waiting
+  proved require @slots.size < @options.jobs
+
+  claim target.start.calls.size <= 1
+  claim before target.start(_, plan) { plan == old @plans[index] }
+
   plan = @plans[index]
   started = target.start(@options.simulator, plan)
   if started is :failed(:too_many | :busy) and not @slots.is_empty() {
@@ -166,6 +187,7 @@ fn Runner.kill_overdue(edit self, now: MonotonicTime) {
 }
 
 fn Runner.finish(edit self, index: Size, status: exec.ExitStatus) {
+  ending = ending_of(index, status)
   var slot = @slots.swap_remove(index) else panic("a running plan has a slot")
   slot.read([], has_ended: true)
 
@@ -174,7 +196,7 @@ fn Runner.finish(edit self, index: Size, status: exec.ExitStatus) {
     log_timeout(@plans[index], slot.watch)
   }
 
-  finding = slot.watch.finding(ending_of(index, status))
+  finding = slot.watch.finding(ending)
   @schedule.finish(index, finding)
   @is_machine_full = false
   logging.info("classified", [

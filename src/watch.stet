@@ -24,7 +24,7 @@ type Damage = unreadable(line: Int) | wrong_byte(line: Int)
 
 // Of each kind of offense, only the first is kept.
 pub type Watch {
-  limits: Limits,
+  pub readonly limits: Limits,
   started_at: MonotonicTime,
   lines_read: Int = 0,
   previous: Micros = 0,  // The previous trace line's timestamp, even if that was rejected.
