@@ -48,6 +48,7 @@ type Runner {
 pub fn run(plans: [Plan], options: Options) -> List<Finding> {
   claim if succeeds { result.size == plans.size }
   claim never uses target.start except [Runner.launch]
+  claim never uses Children.stop except [Runner.kill_overdue]
 
   var runner = Runner {
     options,
@@ -151,6 +152,11 @@ fn Runner.launch(edit self, index: Size) {
 }
 
 fn Runner.handle(edit self, take event: children.Event<Size>) {
+  // A plan keeps its slot until its target has ended, even if that was killed long before.
+  claim every index, _ in old @slots {
+    @slots.has(index) or (old event is :exited(ended, _) and ended == index)
+  }
+
   match take event {
     :output(index, bytes) => {
       edit slot = @slots.get(index) else panic("a running plan has a slot")
@@ -174,7 +180,20 @@ fn Slot.read(edit self, take bytes: List<u8>, has_ended: Bool) {
   }
 }
 
+spec fn Slot.is_due_a_kill(self, now: MonotonicTime) -> Bool {
+  not @is_killed and (@watch.must_kill() or now > @watch.due_at())
+}
+
 fn Runner.kill_overdue(edit self, now: MonotonicTime) {
+  // Every target that's past a limit is killed, and no other.
+  claim every index, slot in old @slots {
+    if slot.is_due_a_kill(now) { Children<Size>.stop(_, index) called }
+  }
+
+  claim before Children<Size>.stop(_, index) {
+    (old @slots).get(index) is some(slot) and slot.is_due_a_kill(now)
+  }
+
   for index, edit slot in @slots {
     if slot.is_killed { continue }
     slot.watch.check_time(now)
