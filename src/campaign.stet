@@ -27,12 +27,28 @@ data CampaignFile is Json {
 data PlanEntry is Json { fault: Fault, duration_us: Positive?, deadline_us: Positive? }
 
 // An unknown name is refused, since a misspelled `duration_us` would make a fault last forever.
-pub fn parse(source: [u8]) -> List<Plan> { plans_in(json.decode_strict<CampaignFile>(source)) }
+pub fn parse(source: [u8]) -> List<Plan> {
+  claim if succeeds {
+    every later in 0..result.size {
+      every earlier in 0..later { result[earlier].seed != result[later].seed }
+    }
+  }
+
+  plans_in(json.decode_strict<CampaignFile>(source))
+}
 
 fn plans_in(file: CampaignFile) -> List<Plan> {
   claim result.size == file.plans.size
   claim every index, plan in result {
     plan.index == index and plan.seed == seeds.for_plan(file.seed, index)
+  }
+
+  // Each plan has its own entry's fault, and the limits that the file asks for.
+  claim every index, entry in file.plans {
+    result[index].fault == entry.fault
+      and result[index].duration_us == entry.duration_us
+      and result[index].deadline == (entry.deadline_us else file.deadline_us) * 1us
+      and result[index].time_limit == file.time_limit_ms * 1ms
   }
 
   var plans = List<Plan>()

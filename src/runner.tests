@@ -4,12 +4,16 @@ import ./campaign
 
 with Exec, Scripts = FakeExec.new(), Net = FakeStreams.new()
 
-// Makes one plan for each script. The deadline is 100 ms, and the time limit is 5 s.
-fn register(scripts: [Script]) -> List<Plan> {
-  for script in scripts { Exec.register_once("/bin/target", script) }
-  entries = scripts.map(_ => `{"fault": "stretch", "duration_us": 40}`).join(",")
+// The deadline is 100 ms, and the time limit is 5 s.
+fn plans_for(entries: Str) -> List<Plan> {
   header = `{"seed": 1234567, "deadline_us": 100000, "time_limit_ms": 5000, "plans": [`
   campaign.parse(header + entries + "]}")
+}
+
+// Makes one plan for each script.
+fn register(scripts: [Script]) -> List<Plan> {
+  for script in scripts { Exec.register_once("/bin/target", script) }
+  plans_for(scripts.map(_ => `{"fault": "stretch", "duration_us": 40}`).join(","))
 }
 
 fn run_scripts(scripts: [Script], jobs: Jobs = 1, slack: Duration = 0s) -> List<Finding> {
@@ -31,6 +35,18 @@ test "the simulator is given the fault, its duration and the seed, a group and o
   expect Exec.calls == [["/bin/target", "stretch", "40", "6457827717110365317"]]
   expect Exec.start_settings[0].group is :tree(_)
   expect Exec.start_settings[0].error is :inherit
+}
+
+test "each target is given its own plan" {
+  entries =
+    `{"fault": "stuck_low"}, {"fault": "stuck_high", "duration_us": 7}, {"fault": "stretch"}`
+  Exec.register("/bin/target", prints("1 SDA 1\n"))
+  _ = run(plans_for(entries), Options { simulator: "/bin/target", jobs: 2, slack: 0s })
+  expect Exec.calls == [
+    ["/bin/target", "stuck_low", "forever", "6457827717110365317"],
+    ["/bin/target", "stuck_high", "7", "3203168211198807973"],
+    ["/bin/target", "stretch", "forever", "9817491932198370423"],
+  ]
 }
 
 test "a silent target is killed at its deadline" {
