@@ -17,4 +17,35 @@ test "the timestamp has to be followed by one event" {
   expect parse("7 {rest}") is none
 }
 
+// Every word that a line may have, some near misses, and "" to make the line shorter.
+const near_words: List<Text> = [
+  "", "SCL", "SDA", "BYTE", "scl", "sda", "byte", "0", "1", "2", "01", "001", "+1", "g1",
+]
+
+test "of all the ways to combine some words, only README.md's forms are events" {
+  var read = Set<Text>()
+  for first in near_words {
+    for second in near_words {
+      for third in near_words {
+        for fourth in near_words {
+          words = [first, second, third, fourth].filter(word => not word.is_empty()).join(" ")
+          if parse("7 {words}") is not none { read.add(words) }
+        }
+      }
+    }
+  }
+
+  expect read == Set.of(["SCL 0", "SCL 1", "SDA 0", "SDA 1", "BYTE 01 01"])
+}
+
+test "any line reads back as it was printed" (line: Line) {
+  words = match line.event {
+    :clock(level) => if level is :low { "SCL 0" } else { "SCL 1" }
+    :data_line(level) => if level is :low { "SDA 0" } else { "SDA 1" }
+    :byte(sent, seen) => "BYTE {sent.hex(2)} {seen.hex(2)}"
+  }
+
+  expect parse("{line.at} {words}") == line
+}
+
 test "no bytes make the parser panic" (text: List<u8>) { _ = parse(text) }
