@@ -81,6 +81,20 @@ test "one plan that didn't recover makes the exit code 1" {
   })
 }
 
+test "the report gives each cause its class and its reason" {
+  (printed, verdict) = each(
+    ("", "corrupted  printed no trace"),
+    ("1 SCL 0\n", "corrupted  left the clock low"),
+    ("1 SDA 0\n", "corrupted  left the data line low"),
+    ("1 SDA 1\n2 BYTE a5 ff\n", "corrupted  line 2's byte was seen wrong"),
+    ("1 SDA 1\nhello\n", "corrupted  line 2 isn't a trace line"),
+  )
+  with_plans(custom, () => {
+    Exec.register("/bin/target", Script { steps: [:stdout(printed)] }, ["9"])
+    expect run_command(command).stdout.lines()[1].ends_with(verdict)
+  })
+}
+
 test "--slack is added to the deadline in real time, and is 0 by default" {
   (option, held, class) = each(
     ("", 98ms, "recovered"),

@@ -234,6 +234,9 @@ fn log_timeout(plan: Plan, watch: Watch) {
 }
 
 fn ending_of(index: Size, status: exec.ExitStatus) -> Ending {
+  // Nothing else passes for a clean exit.
+  claim (succeeds and result is :exited(0)) == (status is :exited(0))
+
   match status {
     :exited(code) => :exited(code)
     :killed(signal) => :signaled(signal)

@@ -198,6 +198,15 @@ test "targets that run together don't affect each other's findings" (
   expect Exec.calls.size == behaviors.size
 }
 
+test "a target that's ended by a signal has crashed, however good its trace" {
+  Exec.wait.answer_next(:killed(11))
+  expect run_scripts([prints("1 SDA 1\n")]) == [:signal(11)]
+}
+
+test "an ending that the system couldn't report isn't a plan's class" {
+  expect ending_of(3, :failed(:other)) fails CannotRun { index: 3, .. }
+}
+
 test "a simulator that can't be run stops the campaign" {
   expect run_scripts([Script { runnable: false }]) fails CannotRun { index: 0, .. }
 }

@@ -43,6 +43,12 @@ test "a missed deadline outranks what came before, and how the target ended" {
     == :held_clock_in_trace(6)
 }
 
+test "a hold that's too long by both clocks is blamed on the one that showed it first" {
+  var watch = watching("10 SCL 0; 500 SDA 1")
+  watch.check_time(watch.due_at() + 1us)
+  expect watch.finding(:killed) == :held_clock_in_trace(2)
+}
+
 test "a timestamp may repeat, but not go backward" {
   ending: Ending = each(:exited(0), :exited(3), :signaled(11), :killed)
   expect judge("5 SDA 0; 5 SDA 1") == :bus_idle
