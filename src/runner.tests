@@ -115,6 +115,29 @@ test "a healthy target that's printing while another is killed still recovers" {
   expect Exec.signal(kind: :kill, group: true).calls.size == 2
 }
 
+test "a target that lets go just in time, while another is being killed, isn't blamed" {
+  sim.set_max_delay(0ms)
+
+  // Its second line may get its pipe paused, so that its release is read after its deadline.
+  close_call = Script {
+    steps: [
+      :sleep(each(0..12) * 1ms),
+      :stdout("1 SCL 0\n"),
+      :sleep(98ms),
+      :stdout("2 SDA 1\n"),
+      :sleep(1ms),
+      :stdout("3 SCL 1\n"),
+      :sleep(1s),
+    ],
+  }
+
+  // These print one after another, which draws out the catching up before the kill.
+  others =
+    List.filled_by(10, n => Script { steps: [:sleep(101ms + n * 1ms), :stdout("1 SDA 1\n")] })
+  expect run_scripts([stretches(1h), close_call] + others, jobs: 12)
+    == [Finding.held_clock_in_real_time] + List.filled(11, Finding.bus_idle)
+}
+
 test "a target that keeps printing doesn't put off another's kill" {
   sim.set_max_delay(0ms)
   plans = register([stretches(1h), keeps_printing()])
@@ -160,6 +183,13 @@ test "a line may have 4,096 bytes with its ending, and no more" {
 
 test "a blank line is unreadable" {
   expect run_scripts([prints("1 SDA 1\n\n2 SDA 1\n")]) == [:unreadable(2)]
+}
+
+test "a silent target doesn't hold up the next one's start" {
+  start = Clock.monotonic()
+  script = Script { steps: [:sleep(1s), :stdout("1 SDA 1\n")] }
+  expect run_scripts(List.filled(3, script), jobs: 3) == List.filled(3, Finding.bus_idle)
+  expect Clock.monotonic() - start < 2s
 }
 
 test "the slots are all used, and no more" {
