@@ -4,6 +4,7 @@
 - **Is a deadline in the trace's time or in real time?** Both. A simulator may jump ahead in its own time, and a stuck one prints nothing, so a hold that's too long by either clock is hung.
 - **What about a target that never ends, but isn't holding the clock?** It has to get a class too, so every campaign states a time limit. A target that outlasts it is killed and hung, unless its timestamps went backward, which SPEC.md calls corrupted.
 - **Is a rejected line still "the previous line"?** Yes, for its timestamp alone. After 100, 50, 60, only the 50 is rejected. Otherwise one wild timestamp would hide every later hold of the clock.
+- **Should the time that this program is suspended count against a target?** It does, for one that's still at fault when the program resumes. So a healthy target is hung if it filled its pipe (64 KB on Linux) meanwhile, and so couldn't print its release of the clock or end. Sparing every target with a full pipe would let a babbling one put off its kill.
 
 ## Rules that must always hold
 1. Every plan in my campaign is run, and is in the report once, in exactly one class.
@@ -16,7 +17,7 @@
 
 ## Other rules
 - A hold of exactly the deadline is in time. A second `SCL 0` doesn't restart it. If the trace went back in time during a hold, the hold counts from the earliest timestamp of its accepted `SCL 0` lines.
-- In real time, a hold counts from when its line is read. Before a kill, all that the targets have printed is read, so suspending this program doesn't make them hung.
+- In real time, a hold counts from when its line is read. Before a kill, all that the targets have printed is read, so suspending this program doesn't make them hung, unless their pipes fill (see above).
 - A corrupted target isn't killed, since it may yet hold the clock and be hung.
 - A kill is SIGKILL, with no warning. When a target's main process ends, whatever it started is killed too, even outside its group.
 - A blank line, or one of over 4,096 bytes with its line ending, isn't a trace line. A last line needs no line ending. The simulator's standard error is passed through.

@@ -1,5 +1,5 @@
 #!/bin/sh
-# Real process groups: nothing of a hung target outlives its slot, or the program.
+# Real process groups: nothing of a target outlives its slot, or the program.
 set -eu
 
 # Each target crashes if a process of an earlier one is alive. Then it hangs, with a helper in its
@@ -45,6 +45,14 @@ code=0
 "$PROGRAM" c.json --simulator ./target --jobs 1 > report 2> log || code=$?
 test "$code" = 1
 test "$(grep -c 'hung  *held the clock low' report)" = 10
+are_all_gone
+
+# A target that ends well takes its helpers with it too, and its slot doesn't wait for them.
+sed 's/^wait$/echo 1 SCL 1/' target > quitter
+chmod +x quitter
+write_campaign 30000000
+timeout 30 "$PROGRAM" c.json --simulator ./quitter --jobs 1 > report 2> log
+grep -qx '10 plans: 10 recovered, 0 corrupted, 0 hung, 0 crashed' report
 are_all_gone
 
 for signal in TERM KILL; do
