@@ -97,16 +97,6 @@ pub proof fn a_clean_trace_is_harmless(trace: [Line?]) {
   claim is_harmless(trace)
 
   all_is_accepted(trace)
-  lines = accepted(trace)
-  prove every at in 0..lines.size {
-    if lines[at].event is :clock(:low) { comes_after(trace, at, :clock(:high)) }
-  } by {
-    prove not holds_clock(lines, at, lines.size)
-  }
-
-  prove every at in 0..lines.size {
-    if lines[at].event is :data_line(:low) { comes_after(trace, at, :data_line(:high)) }
-  }
 }
 
 proof fn all_is_accepted(trace: [Line?]) {
