@@ -184,10 +184,15 @@ pub fn Watch.must_kill(self) -> Bool {
 // The order matters, since a target may have done several things wrong. Other damage ranks below a
 // crash or a kill, which can itself cut a line short or leave the bus busy.
 pub fn Watch.finding(self, ending: Ending) -> Finding {
-  // README.md's table of classes.
   spec lines = rules.accepted(@trace)
+  spec missed_deadline =
+    rules.holds_too_long(lines, @limits.deadline.micros()) or @overrun is some(:in_real_time)
+  spec is_damaged = @trace.size == 0 or @trace.has(none) or rules.has_wrong_byte(lines)
+  spec is_busy = rules.leaves_clock_low(lines) or rules.leaves_data_low(lines)
+
+  // README.md's table of classes.
   claim result.class()
-    == if @overrun is not none {
+    == if missed_deadline {
       :hung
     } else if not rules.is_in_order(@trace) {
       :corrupted
@@ -195,15 +200,11 @@ pub fn Watch.finding(self, ending: Ending) -> Finding {
       :hung
     } else if ending is not :exited(0) {
       :crashed
-    } else if @trace.size == 0
-        or @trace.has(none)
-        or rules.has_wrong_byte(lines)
-        or rules.leaves_clock_low(lines)
-        or rules.leaves_data_low(lines) {
-          :corrupted
-        } else {
-          :recovered
-        }
+    } else if is_damaged or is_busy {
+      :corrupted
+    } else {
+      :recovered
+    }
 
   // No failure passes for a recovery. This is about the lines as they were printed, so a mistake
   // about which are accepted can't hide one.
