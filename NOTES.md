@@ -18,6 +18,7 @@
 ## Other rules
 - A hold of exactly the deadline is in time. A second `SCL 0` doesn't restart it. If the trace went back in time during a hold, the hold counts from the earliest timestamp of its accepted `SCL 0` lines.
 - In real time, a hold counts from when its line is read. Before a kill, all that the targets have printed is read, so suspending this program doesn't make them hung, unless their pipes fill (see above).
+- A deadline of over 2^60 microseconds counts as that.
 - A corrupted target isn't killed, since it may yet hold the clock and be hung.
 - A kill is SIGKILL, with no warning. When a target's main process ends, whatever it started is killed too, even outside its group.
 - A blank line, or one of over 4,096 bytes with its line ending, isn't a trace line. A last line needs no line ending. The simulator's standard error is passed through.

@@ -58,19 +58,38 @@ If your simulator runs slower than real time, or your deadlines are only a few m
 `--slack`. That's added to the deadline in real time, but not to the one for timestamps.
 
 ## What's proved, and what's only tested
-Proved:
-- No two plans of a campaign get the same seed.
-- A line that's earlier than the previous one never changes the bus, and makes its target corrupted,
-  unless that missed its deadline.
-- A deadline counts as missed just when an accepted line or a check of the time finds the clock
-  still held past it. No line but a release of the clock puts it off. A target that missed it is
-  hung, whatever else it printed and however it ended.
-- A target is only recovered if it exited with 0, missed no deadline, never went back in time and
-  released the clock.
-- The schedule never counts more plans as running than its limit, and is only done when every plan
-  has one finding. That a plan starts and finishes at most once is checked on every call.
+Proved, of the lines that were parsed from a target's output, however many there are:
+- Its class is the one in the table above, given those lines, how it ended and whether a check of
+  the time found its clock overdue. src/trace_rules.stet has the meaning of each row.
+- It's hung by its timestamps just when an accepted line finds the clock still held past the
+  deadline of an accepted `SCL 0`, whatever came before.
+- A line that's earlier than the previous one never changes the bus.
+- It's only recovered if it exited with 0 and printed a trace in which every line was readable, every
+  byte was seen right, and the clock and the data line were released after each time they went low.
+- A check of the time calls for a kill just when it has missed its deadline, has held the clock for
+  longer than the deadline plus the slack, or has run past its time limit. No line but a release of
+  the clock puts off the deadline, and none moves the time limit.
 
-Only tested: reading the campaign and the trace lines, the other causes of each class, the report
-and the log, and the loop that connects those rules to real processes. That includes that the time
-is checked promptly, and that a hung target's whole group is gone before its slot starts another.
-The scripts in test/ try those on real processes, with up to 1,000 plans.
+Proved, of the campaign and the loop that runs it:
+- No two plans get the same seed. Each has its entry's fault and duration, and its target is held to
+  that plan's deadline and time limit.
+- A target is only started for a plan that's still waiting, and while fewer slots are taken than the
+  loop was given. A slot is only freed when its target is reported to have ended.
+- Each time that the loop checks the time, it asks for a kill of every target that's due one, and of
+  no other.
+- If the loop finishes, every plan has exactly one finding.
+
+Checked at run time: that a plan is running when its output or its end arrives, and that it finishes
+at most once. The program panics otherwise.
+
+Only tested:
+- Reading the campaign's JSON, splitting the output into lines and parsing them.
+- That `--jobs`, `--slack` and their defaults reach the loop, and that a target gets its plan's
+  arguments and this program's standard error.
+- That the loop finishes, checks the time promptly, and reads what the targets have printed before it
+  blames one in real time.
+- That a kill ends the whole group, and that an end is only reported once all of it is gone. That's
+  the work of Stet's library, which gives up after 10 s on a process that can't be killed.
+- The reasons and their line numbers, the report, the log and the exit code.
+
+The scripts in test/ run real processes, with up to 1,000 plans.
