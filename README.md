@@ -83,7 +83,8 @@ Checked at run time: that a plan is running when its output or its end arrives, 
 at most once. The program panics otherwise.
 
 Only tested:
-- Reading the campaign's JSON, splitting the output into lines and parsing them.
+- Reading the campaign's JSON, and splitting a target's output into lines, parsing them and passing
+  each to those rules.
 - That `--jobs`, `--slack` and their defaults reach the loop, and that a target gets its plan's
   arguments and this program's standard error.
 - That the loop finishes, checks the time promptly, and reads what the targets have printed before it

@@ -49,6 +49,7 @@ pub fn run(plans: [Plan], options: Options) -> List<Finding> {
   claim if succeeds { result.size == plans.size }
   claim never uses target.start except [Runner.launch]
   claim never uses Children.stop except [Runner.kill_overdue]
+  claim never uses Schedule.finish except [Runner.handle]
 
   var runner = Runner {
     options,
