@@ -152,6 +152,14 @@ test "a target that keeps printing doesn't put off another's kill" {
   expect found == [:held_clock_in_real_time, :bus_idle]
 }
 
+test "a target that lets go too late is hung, though others print one after another" {
+  sim.set_max_delay(0ms)
+  others =
+    List.filled_by(60, n => Script { steps: [:sleep(100ms + n * 1ms), :stdout("1 SDA 1\n")] })
+  expect run_scripts([stretches(150ms)] + others, jobs: 61)
+    == [Finding.held_clock_in_real_time] + List.filled(60, Finding.bus_idle)
+}
+
 test "a target that never ends is killed at the time limit" {
   expect run_scripts([Script { steps: [:stdout("1 SDA 0\n"), :sleep(1h)] }])
     == [:outlasted_time_limit]
