@@ -236,6 +236,37 @@ test "targets that run together don't affect each other's findings" (
   expect Exec.calls.size == behaviors.size
 }
 
+type Crowd = Int where 0 <= it <= 40
+type Neighbor = prints_once | babbles | ends | hangs | babbles_and_hangs
+
+// It does nothing until `at`.
+fn Neighbor.script(self, at: Duration) -> Script {
+  var babble = List<ScriptStep>()
+  for _ in 0..30 { babble += [:stdout("1 SDA 1\n"), :sleep(1ms)] }
+  steps: List<ScriptStep> = match self {
+    :prints_once => [:sleep(at), :stdout("1 SDA 1\n"), :sleep(1s)]
+    :babbles => [ScriptStep.sleep(at)] + babble
+    :ends => [:sleep(at)]
+    :hangs => [:sleep(at - 100ms), :stdout("1 SCL 0\n"), :sleep(1h)]
+    :babbles_and_hangs =>
+      [ScriptStep.sleep(at - 100ms), :stdout("1 SCL 0\n"), :sleep(90ms)] + babble + [:sleep(1h)]
+  }
+
+  Script { steps }
+}
+
+// The neighbors act a millisecond apart, from the deadline on.
+test "whatever its neighbors do, a target's own hold decides whether it's hung" (
+  crowd: Crowd,
+  others: List<Neighbor>,
+) {
+  sim.set_max_delay(0ms)
+  kinds = [each(Neighbor.all)] + others
+  neighbors = List.filled_by(crowd, n => kinds[n % kinds.size].script(100ms + n * 1ms))
+  (held, finding) = each((99ms, Finding.bus_idle), (105ms, Finding.held_clock_in_real_time))
+  expect run_scripts([stretches(held)] + neighbors, jobs: crowd + 1)[0] == finding
+}
+
 test "a target that's ended by a signal has crashed, however good its trace" {
   Exec.wait.answer_next(:killed(11))
   expect run_scripts([prints("1 SDA 1\n")]) == [:signal(11)]
