@@ -2,6 +2,7 @@
 import children { Children }
 import exec
 import logging
+import net
 import streams
 import system
 import tasks
@@ -20,7 +21,8 @@ pub data Options { simulator: Setting, jobs: Jobs, slack: Duration }
 // The fault is the machine's or the operator's, so it mustn't become a plan's class.
 pub data CannotRun { index: Size, reason: Text }
 
-type Slot { watch: Watch, lines: streams.LineReader, is_killed: Bool = false }
+// Only `processes` reads from `pipe`, and closes it at its end.
+type Slot { watch: Watch, pipe: net.ConnId, lines: streams.LineReader, is_killed: Bool = false }
 
 // `slots` and `processes` are keyed by the plan's index. A plan keeps its slot until all of its
 // processes are gone.
@@ -71,7 +73,7 @@ fn Runner.run_round(edit self) {
 
   // If this program was held up, an overdue target's release of the clock may still be in its pipe.
   now = Clock.monotonic()
-  if now > @next_due_at() { @catch_up() }
+  if now > @next_due_at() { @catch_up(now) }
   @kill_overdue(now)
 }
 
@@ -93,27 +95,33 @@ fn Runner.next_due_at(self) -> MonotonicTime {
   earliest
 }
 
-// Handles all that the targets have done so far. One `wait` isn't enough, since the runtime learns
-// of ready pipes a batch at a time, and only while this task is asleep. One read does empty a pipe,
-// so each is paused after that, or a target that never stops printing could put off every kill.
-fn Runner.catch_up(edit self) {
-  var paused = List<Size>(), is_quiet = false
-  while not is_quiet {
-    _ = tasks.sleep(1ms)
-    tasks.limit_waits(0s, () => @processes.wait())
-    is_quiet = true
+// Handles all that the overdue targets had done by `now`. One `wait` isn't enough, since the
+// runtime learns of ready pipes a batch at a time. The other targets aren't waited for, or they
+// could put off a kill.
+fn Runner.catch_up(edit self, now: MonotonicTime) {
+  _ = tasks.sleep(1ms)  // A target's end takes about this long to show.
+  var reads = Map<Size, Int>()
+  while @slots.any((index, slot) => slot.is_overdue(now) and @has_news(index, slot, reads)) {
+    // This returns as soon as there's news, except for the end of a pipe, which gives no event.
+    tasks.limit_waits(10ms, () => @processes.wait())
     while @processes.next() is some(event) {
-      is_quiet = false
-      if event is :output(index, _) {
-        @processes.pause(index, :output, on: true)
-        paused.push(index)
-      }
-
+      if event is :output(index, _) { reads.increment(index) }
       @handle(event)
     }
   }
+}
 
-  for index in paused { @processes.pause(index, :output, on: false) }
+fn Slot.is_overdue(self, now: MonotonicTime) -> Bool { not @is_killed and now > @watch.due_at() }
+
+// Whether the target's output or its end is waiting to be handled. One read empties a pipe, and a
+// second finds its end, so whatever is there after that is too new to count.
+fn Runner.has_news(self, index: Size, slot: Slot, reads: Map<Size, Int>) -> Bool {
+  if Net.is_open(slot.pipe) {
+    return (reads.get(index) else 0) < 2 and Net.peek(slot.pipe) is :has_input
+  }
+
+  child = @processes.child(index) else return true
+  Exec.has_ended(child)
 }
 
 fn Runner.launch(edit self, index: Size) {
@@ -135,8 +143,11 @@ fn Runner.launch(edit self, index: Size) {
     return
   }
 
-  if started is :not_runnable { fail CannotRun { index, reason: "it isn't a program" } }
-  if started is :failed(cause) { fail CannotRun { index, reason: "{cause}" } }
+  pipe = match started {
+    :started(child) => Exec.stream(child, :output) else panic("a target's output is piped")
+    :not_runnable => fail CannotRun { index, reason: "it isn't a program" }
+    :failed(cause) => fail CannotRun { index, reason: "{cause}" }
+  }
 
   @schedule.start(index)
   if not @processes.add(index, started, stop: target.kill_at_once) { panic("a plan starts once") }
@@ -148,6 +159,7 @@ fn Runner.launch(edit self, index: Size) {
   limits = Limits { deadline: plan.deadline, slack: @options.slack, time_limit: plan.time_limit }
   @slots[index] = Slot {
     watch: Watch.new(limits, Clock.monotonic()),
+    pipe,
     lines: streams.LineReader.new(max_line_bytes),
   }
 }

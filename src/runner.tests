@@ -108,7 +108,6 @@ fn keeps_printing() -> Script {
   Script { steps }
 }
 
-// A pipe that stayed paused would only be read again when its target ended.
 test "a healthy target that's printing while another is killed still recovers" {
   expect run_scripts([stretches(1h), keeps_printing(), stretches(1h), keeps_printing()], jobs: 3)
     == [:held_clock_in_real_time, :bus_idle, :held_clock_in_real_time, :bus_idle]
@@ -118,7 +117,7 @@ test "a healthy target that's printing while another is killed still recovers" {
 test "a target that lets go just in time, while another is being killed, isn't blamed" {
   sim.set_max_delay(0ms)
 
-  // Its second line may get its pipe paused, so that its release is read after its deadline.
+  // Its last two lines come around the time of the other's kill.
   close_call = Script {
     steps: [
       :sleep(each(0..12) * 1ms),
@@ -131,7 +130,7 @@ test "a target that lets go just in time, while another is being killed, isn't b
     ],
   }
 
-  // These print one after another, which draws out the catching up before the kill.
+  // These print one after another meanwhile.
   others =
     List.filled_by(10, n => Script { steps: [:sleep(101ms + n * 1ms), :stdout("1 SDA 1\n")] })
   expect run_scripts([stretches(1h), close_call] + others, jobs: 12)
