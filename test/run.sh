@@ -13,16 +13,17 @@ case $2 in
   6) exec cat /dev/zero ;;
   7) kill -STOP $$ ;;
   8) echo 1 SDA 1; kill -TTIN $$ ;;
+  9) echo 0 SCL 0; exec sleep 60 > /dev/null ;;
 esac
 END
 chmod +x target
-plans=$(seq -s , -f '{"fault": "stretch", "duration_us": %g}' 8)
+plans=$(seq -s , -f '{"fault": "stretch", "duration_us": %g}' 9)
 echo '{"seed": 1, "deadline_us": 1000000, "time_limit_ms": 5000, "plans": ['"$plans"']}' > c.json
 
 code=0
-"$PROGRAM" c.json --simulator ./target --jobs 8 > report 2> log || code=$?
+"$PROGRAM" c.json --simulator ./target --jobs 9 > report 2> log || code=$?
 test "$code" = 1
-tr -s ' ' < report | cut -d ' ' -f 1,5- | sed -n 2,9p > found
+tr -s ' ' < report | cut -d ' ' -f 1,5- | sed -n 2,10p > found
 diff - found <<'END'
 0 recovered left the bus idle
 1 corrupted line 2's timestamp is earlier than the previous line's
@@ -32,5 +33,6 @@ diff - found <<'END'
 5 hung was still running at the time limit
 6 hung was still running at the time limit
 7 crashed tried to use the terminal
+8 hung held the clock low past its deadline, in real time
 END
 grep -qx 'a remark of the simulator' log
