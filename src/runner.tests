@@ -266,6 +266,60 @@ test "whatever its neighbors do, a target's own hold decides whether it's hung" 
   expect run_scripts([stretches(held)] + neighbors, jobs: crowd + 1)[0] == finding
 }
 
+// Holds up the loop for `stall`, once it has read the first line of the only target.
+fn run_with_stall(script: Script, stall: Duration) -> Finding {
+  plans = register([script])
+  var runner = Runner {
+    options: Options { simulator: "/bin/target", jobs: 1, slack: 0s },
+    plans,
+    schedule: Schedule.new(1, jobs: 1),
+    slots: Map(),
+    processes: Children<Size>.new(max_queued_bytes: 0),
+  }
+
+  runner.run_round()
+  _ = tasks.sleep(stall)
+  while not runner.schedule.is_done() { runner.run_round() }
+  runner.schedule.findings()[0]
+}
+
+test "what a target did while the loop was held up counts before it's blamed" {
+  filler = "1 SDA 1\n".repeat(each(0, 8191, 8192))  // 8,192 of these lines fill one read.
+  (last_line, lingers, code, stall, finding) = each(
+    ("2 SCL 1\n", 2s, 0, 1s, Finding.bus_idle),
+    ("2 SCL 1\n", 0s, 0, 10s, Finding.bus_idle),
+    ("2 SCL 1", 0s, 0, 10s, Finding.bus_idle),
+    ("", 0s, 3, 10s, Finding.exit_code(3)),
+    ("", 1h, 0, 1s, Finding.held_clock_in_real_time),
+  )
+  steps: List<ScriptStep> = [
+    :stdout("1 SCL 0\n"),
+    :sleep(50ms),
+    :stdout(filler + last_line),
+    :sleep(lingers),
+  ]
+  expect run_with_stall(Script { steps, code }, stall) == finding
+}
+
+test "a kill doesn't wait for the end of a flood of output" {
+  flood = "1 SDA 1\n".repeat(100_000) + "999999 SDA 1\n"
+  script = Script { steps: [:stdout("1 SCL 0\n"), :sleep(50ms), :stdout(flood), :sleep(1h)] }
+  expect run_with_stall(script, 1s) == :held_clock_in_real_time
+}
+
+test "a target whose deadline passes during another's kill has its own pipe read first" {
+  sim.set_max_delay(0ms)
+  script = Script { steps: [ScriptStep.sleep(each(0..6) * 1ms)] + stretches(100ms).steps }
+  expect run_scripts([stretches(1h), script], jobs: 2) == [:held_clock_in_real_time, :bus_idle]
+}
+
+test "a target that crashes as its deadline passes has a millisecond for that to show" {
+  sim.set_max_delay(0ms)
+  script = Script { steps: [:stdout("1 SCL 0\n"), :sleep(each(100ms, 101ms, 102ms))], code: 3 }
+
+  expect run_scripts([script]) == [:exit_code(3)]
+}
+
 test "a target that's ended by a signal has crashed, however good its trace" {
   Exec.wait.answer_next(:killed(11))
   expect run_scripts([prints("1 SDA 1\n")]) == [:signal(11)]

@@ -5,13 +5,15 @@
 set -eu
 
 # Opening the named pipe blocks until this script opens it too. One target's release then comes
-# after 40 KB of other lines. One that will crash may have closed its output first.
+# after 40 KB of other lines. Some of those that crash have closed their output, and end after
+# all the rest, so that nothing but their ends is left to catch up on.
 cat > target <<'END'
 #!/bin/sh
 echo 0 SCL 0
 if [ "$2" = 1 ]; then exec > /dev/null; fi
 : > "holding/$3"
 : < release
+if [ "$2" = 1 ]; then sleep 3; fi
 if [ "$1" = stuck_high ]; then exit 3; fi
 if [ "$1" = stuck_low ]; then yes '0 SDA 1' | head -n 5000; fi
 echo 1 SCL 1
