@@ -53,6 +53,9 @@ pub fn run(plans: [Plan], options: Options) -> List<Finding> {
   claim never uses Children.stop except [Runner.kill_overdue]
   claim never uses Schedule.finish except [Runner.handle]
 
+  // A write to the usual log blocks the whole program while standard error is full.
+  claim never uses Log
+
   var runner = Runner {
     options,
     plans,
