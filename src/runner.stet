@@ -1,13 +1,13 @@
 // Runs a campaign's targets from one loop, which reads their traces and kills the ones that hang.
 import children { Children }
 import exec
-import logging
 import net
 import streams
 import system
 import tasks
 import ./campaign { Plan }
 import ./findings { Finding }
+import ./log_queue { LogQueue }
 import ./schedule { Jobs, Schedule }
 import ./target
 import ./trace
@@ -15,6 +15,8 @@ import ./watch { Ending, Limits, Watch }
 
 // No trace line is nearly this long. Without a limit, a babbling target could use up the memory.
 const max_line_bytes = 4096
+
+const log_retry_time = 10ms
 
 pub data Options { simulator: Setting, jobs: Jobs, slack: Duration }
 
@@ -32,6 +34,7 @@ type Runner {
   schedule: Schedule,
   slots: Map<Size, Slot>,
   processes: Children<Size>,
+  log: LogQueue,
   is_machine_full: Bool = false,  // The system refused a start, and no target has ended since.
 }
   claim @schedule.stages.size == @plans.size and @schedule.jobs == @options.jobs
@@ -54,7 +57,7 @@ pub fn run(plans: [Plan], options: Options) -> List<Finding> {
   claim never uses Schedule.finish except [Runner.handle]
 
   // A write to the usual log blocks the whole program while standard error is full.
-  claim never uses Log
+  claim never uses Log except [LogQueue.add]
 
   var runner = Runner {
     options,
@@ -62,9 +65,10 @@ pub fn run(plans: [Plan], options: Options) -> List<Finding> {
     schedule: Schedule.new(plans.size, options.jobs),
     slots: Map(),
     processes: Children<Size>.new(max_queued_bytes: 0),
+    log: LogQueue.new(),
   }
 
-  while not runner.schedule.is_done() { runner.run_round() }
+  while not (runner.schedule.is_done() and runner.log.is_empty()) { runner.run_round() }
   runner.schedule.findings()
 }
 
@@ -78,15 +82,18 @@ fn Runner.run_round(edit self) {
   now = Clock.monotonic()
   if now > @next_due_at() { @catch_up(now) }
   @kill_overdue(now)
+  @log.send()
 }
 
+// A target shares standard error with the log, so it could get stuck there while that's behind.
 fn Runner.startable(self) -> Size? {
-  if @is_machine_full { none } else { @schedule.startable() }
+  if @is_machine_full or not @log.is_empty() { none } else { @schedule.startable() }
 }
 
 fn Runner.time_to_wait(self) -> Duration {
   if @startable() is not none { return 0s }
-  max(@next_due_at() - Clock.monotonic() + 1us, 0s)
+  until_due = max(@next_due_at() - Clock.monotonic() + 1us, 0s)
+  if @log.is_empty() { until_due } else { min(until_due, log_retry_time) }
 }
 
 fn Runner.next_due_at(self) -> MonotonicTime {
@@ -138,7 +145,7 @@ fn Runner.launch(edit self, index: Size) {
   plan = @plans[index]
   started = target.start(@options.simulator, plan)
   if started is :failed(:too_many | :busy) and not @slots.is_empty() {
-    logging.warn("no room for another process yet", [
+    @log.add(:warn, "no room for another process yet", [
       ("plan", "{index}"),
       ("running", "{@slots.size}"),
     ])
@@ -154,7 +161,7 @@ fn Runner.launch(edit self, index: Size) {
 
   @schedule.start(index)
   if not @processes.add(index, started, stop: target.kill_at_once) { panic("a plan starts once") }
-  logging.info("launched", [
+  @log.add(:info, "launched", [
     ("plan", "{index}"),
     ("fault", "{plan.fault.name}"),
     ("seed", "{plan.seed}"),
@@ -216,7 +223,7 @@ fn Runner.kill_overdue(edit self, now: MonotonicTime) {
     if slot.watch.must_kill() {
       @processes.stop(index)
       slot.is_killed = true
-      log_timeout(@plans[index], slot.watch)
+      log_timeout(edit @log, @plans[index], slot.watch)
     }
   }
 }
@@ -228,24 +235,27 @@ fn Runner.finish(edit self, index: Size, status: exec.ExitStatus) {
 
   // A target can pass its deadline by its timestamps and exit, before there's a chance to kill it.
   if not slot.is_killed and slot.watch.has_missed_deadline() {
-    log_timeout(@plans[index], slot.watch)
+    log_timeout(edit @log, @plans[index], slot.watch)
   }
 
   finding = slot.watch.finding(ending)
   @schedule.finish(index, finding)
   @is_machine_full = false
-  logging.info("classified", [
+  @log.add(:info, "classified", [
     ("plan", "{index}"),
     ("class", "{finding.class().name}"),
     ("reason", "{finding.reason()}"),
   ])
 }
 
-fn log_timeout(plan: Plan, watch: Watch) {
+fn log_timeout(edit log: LogQueue, plan: Plan, watch: Watch) {
   if watch.has_missed_deadline() {
-    logging.warn("clock-hold timeout", [("plan", "{plan.index}"), ("deadline", "{plan.deadline}")])
+    log.add(:warn, "clock-hold timeout", [
+      ("plan", "{plan.index}"),
+      ("deadline", "{plan.deadline}"),
+    ])
   } else {
-    logging.warn("time limit reached", [("plan", "{plan.index}"), ("limit", "{plan.time_limit}")])
+    log.add(:warn, "time limit reached", [("plan", "{plan.index}"), ("limit", "{plan.time_limit}")])
   }
 }
 
