@@ -28,6 +28,8 @@ data PlanEntry is Json { fault: Fault, duration_us: Positive?, deadline_us: Posi
 
 // An unknown name is refused, since a misspelled `duration_us` would make a fault last forever.
 pub fn parse(source: [u8]) -> List<Plan> {
+  // No plan is lost or changed after `plans_in` has made it.
+  claim if succeeds { plans_in returned result }
   claim if succeeds {
     every later in 0..result.size {
       every earlier in 0..later { result[earlier].seed != result[later].seed }

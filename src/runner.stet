@@ -229,6 +229,12 @@ fn Runner.kill_overdue(edit self, now: MonotonicTime) {
 }
 
 fn Runner.finish(edit self, index: Size, status: exec.ExitStatus) {
+  // What's recorded for this plan is what a watch found, from how the target really ended.
+  claim before Watch.finding(_, ending) { ending_of(_, status) returned ending }
+  claim before Schedule.finish(_, finished, finding) {
+    finished == index and Watch.finding returned finding
+  }
+
   ending = ending_of(index, status)
   var slot = @slots.swap_remove(index) else panic("a running plan has a slot")
   slot.read([], has_ended: true)
@@ -262,6 +268,9 @@ fn log_timeout(edit log: LogQueue, plan: Plan, watch: Watch) {
 fn ending_of(index: Size, status: exec.ExitStatus) -> Ending {
   // Nothing else passes for a clean exit.
   claim (succeeds and result is :exited(0)) == (status is :exited(0))
+
+  // Only a target that this program stopped passes for killed, and so for hung.
+  claim (succeeds and result is :killed) == (status is :canceled)
 
   match status {
     :exited(code) => :exited(code)
