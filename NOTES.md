@@ -4,7 +4,10 @@
 - **Is a deadline in the trace's time or in real time?** Both. A simulator may jump ahead in its own time, and a stuck one prints nothing, so a hold that's too long by either clock is hung.
 - **What about a target that never ends, but isn't holding the clock?** It has to get a class too, so every campaign states a time limit. A target that outlasts it is killed and hung, unless its timestamps went backward, which SPEC.md calls corrupted.
 - **Is a rejected line still "the previous line"?** Yes, for its timestamp alone. After 100, 50, 60, only the 50 is rejected. Otherwise one wild timestamp would hide every later hold of the clock.
-- **Should the time that this program is suspended count against a target?** It does, for one that's still at fault when the program resumes. So a healthy target is hung if it filled its pipe (64 KB on Linux) meanwhile, and so couldn't print its release of the clock or end. Sparing every target with a full pipe would let a babbling one put off its kill.
+- **Should the time that this program is suspended or overloaded count against a target?** It does, for one that's still at fault when the program catches up. So a healthy target may be hung if it had over 64 KB to print meanwhile. Sparing it would let a babbling one put off its kill, and not counting that time would spare a stuck one for longer. And a hold that's too long only in real time is missed if it ends meanwhile, since a line doesn't show when it was printed.
+- **Should a target share this program's standard error?** It does. So a healthy one that writes there may crash if that's a closed pipe, a full disk or a terminal with `stty tostop`, and may be hung if nobody is reading it. The alternative is to pipe each target's remarks into the log.
+- **Is a target that's slow to die hung, or crashed?** Hung, if the clock is low and it isn't gone by the deadline, as when it exits with a gigabyte to free. `--slack` avoids that. The alternative is to go by its exit status.
+- **How long is a hold that began at a wild timestamp?** It counts from its `SCL 0`. So after `9000000 SCL 0; 10 SDA 1; 20 SDA 0; 5000 SCL 1` a target is corrupted, and not hung. The alternative is to count from any accepted line in the hold.
 
 ## Rules that must always hold
 1. Every plan in my campaign is run, and is in the report once, in exactly one class.
@@ -17,11 +20,12 @@
 
 ## Other rules
 - A hold of exactly the deadline is in time. A second `SCL 0` doesn't restart it. If the trace went back in time during a hold, the hold counts from the earliest timestamp of its accepted `SCL 0` lines.
-- In real time, a hold counts from when its line is read. Before a kill, all that the targets have printed is read, so suspending this program doesn't make them hung, unless their pipes fill (see above).
+- In real time, a hold counts from when its line is read. Before a target is killed, what it has printed is read, up to 64 KB at least (see above), so suspending this program doesn't make it hung. A kill doesn't wait for the other targets to be quiet.
 - A deadline of over 2^60 microseconds counts as that.
 - A corrupted target isn't killed, since it may yet hold the clock and be hung.
-- A kill is SIGKILL, with no warning. When a target's main process ends, whatever it started is killed too, even outside its group.
+- A kill is SIGKILL, with no warning. When a target's main process ends, whatever it started is killed too, even outside its group. But if a target's parent, the `stet-exec` process, is itself killed, the target has crashed and what it started lives on.
 - A blank line, or one of over 4,096 bytes with its line ending, isn't a trace line. A last line needs no line ending. The simulator's standard error is passed through.
 - A simulator that can't be started stops the campaign, with exit code 2 and no report, since that says nothing about a plan. But if the system is out of processes or descriptors, the plan waits for a running target to end.
-- Stopping this program, by any signal, kills the targets and gives no report. The log has the classes so far.
+- Stopping this program, by any signal, kills the targets and gives no report. The log has the classes so far, as far as its reader had room for them.
+- While standard error is full, the running targets are still watched and killed, but no more are started, and the report waits. If the system can't open it for writes that don't block, the whole program waits, as if it were suspended.
 - An unknown name in the campaign file is an error. A campaign with no plans gives an empty report and exit code 0.

@@ -57,6 +57,9 @@ The first row that fits decides.
 If your simulator runs slower than real time, or your deadlines are only a few milliseconds, give it
 `--slack`. That's added to the deadline in real time, but not to the one for timestamps.
 
+Timestamps are judged exactly, but real time isn't. A hold that only real time shows to be too long
+can pass if it ends within about 10 ms of its deadline, or more if the targets overload the machine.
+
 ## What's proved, and what's only tested
 Proved, of the lines that were parsed from a target's output, however many there are:
 - Its class is the one in the table above, given those lines, how it ended and whether a check of
@@ -78,17 +81,19 @@ Proved, of the campaign and the loop that runs it:
 - Each time that the loop checks the time, it asks for a kill of every target that's due one, and of
   no other.
 - If the loop finishes, every plan has exactly one finding.
+- The class that's recorded for a plan comes from the table above, and from the exit status that was
+  reported for its target.
 
 Checked at run time: that a plan is running when its output or its end arrives, and that it finishes
 at most once. The program panics otherwise.
 
 Only tested:
 - Reading the campaign's JSON, and splitting a target's output into lines, parsing them and passing
-  each to those rules.
+  each to those rules, which then judge that same target.
 - That `--jobs`, `--slack` and their defaults reach the loop, and that a target gets its plan's
   arguments and this program's standard error.
-- That the loop finishes, checks the time promptly, and reads what the targets have printed before it
-  blames one in real time.
+- That the loop finishes, checks the time promptly beside busy targets or a stalled log, and
+  reads what a target has printed before it blames it in real time.
 - That a kill ends the whole group, and that an end is only reported once all of it is gone. That's
   the work of Stet's library, which gives up after 10 s on a process that can't be killed.
 - The reasons and their line numbers, the report, the log and the exit code.
