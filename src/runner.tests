@@ -354,10 +354,10 @@ test "with no target to wait for, a refused start stops the campaign" {
   expect run_scripts([stretches(1ms)]) fails CannotRun { index: 0, .. }
 }
 
-test "whatever happens to the processes, the campaign ends and no fault passes for a recovery" {
+fn expect_no_false_recovery(hung: Script, except: [sim.FaultKind]) {
   behaviors: List<Behavior> = [:hangs, :recovers, :goes_backward, :crashes]
-  plans = register(behaviors.map(behavior => behavior.script()))
-  simulate(() => {
+  plans = register([hung] + behaviors[1..].map(behavior => behavior.script()))
+  simulate(except: except, () => {
     // A start may fail, which rightly stops the campaign.
     found = run(plans, Options {
       simulator: "/bin/target",
@@ -372,4 +372,15 @@ test "whatever happens to the processes, the campaign ends and no fault passes f
       if finding.class() is :recovered { expect behaviors[index] is :recovers }
     }
   })
+}
+
+// A wait that arrives late can block the fake, and so a start, until the target next does
+// something. That holds the loop up for all of a stretch, which then looks like a short one (see
+// NOTES.md).
+test "whatever happens to the processes, the campaign ends and no fault passes for a recovery" {
+  expect_no_false_recovery(stretches(1h), except: [:late_request])
+}
+
+test "that's so even with late requests, if the hung target never lets go" {
+  expect_no_false_recovery(Script { steps: [:stdout("1 SCL 0\n"), :sleep(1h)] }, except: [])
 }
