@@ -218,14 +218,22 @@ fn Runner.kill_overdue(edit self, now: MonotonicTime) {
   }
 
   for index, edit slot in @slots {
-    if slot.is_killed { continue }
-    slot.watch.check_time(now)
-    if slot.watch.must_kill() {
+    if slot.condemn_if_due(now) {
       @processes.stop(index)
-      slot.is_killed = true
       log_timeout(edit @log, @plans[index], slot.watch)
     }
   }
+}
+
+// Returns true if the target has to be killed now, and counts it as killed from then on.
+fn Slot.condemn_if_due(edit self, now: MonotonicTime) -> Bool {
+  claim result == (old self).is_due_a_kill(now)
+  claim @watch.limits == old @watch.limits
+
+  if @is_killed { return false }
+  @watch.check_time(now)
+  @is_killed = @watch.must_kill()
+  @is_killed
 }
 
 fn Runner.finish(edit self, index: Size, status: exec.ExitStatus) {
