@@ -1,13 +1,6 @@
 # Notes
 ## Open questions
-- **How is the simulator called, and what does it print?** SPEC.md doesn't say, so README.md defines both, and the campaign file. A simulator that differs needs a wrapper script.
-- **Is a deadline in the trace's time or in real time?** Both. A simulator may jump ahead in its own time, and a stuck one prints nothing, so a hold that's too long by either clock is hung.
-- **What about a target that never ends, but isn't holding the clock?** It has to get a class too, so every campaign states a time limit. A target that outlasts it is killed and hung, unless its timestamps went backward, which SPEC.md calls corrupted.
-- **Is a rejected line still "the previous line"?** Yes, for its timestamp alone. After 100, 50, 60, only the 50 is rejected. Otherwise one wild timestamp would hide every later hold of the clock.
-- **Should the time that this program is suspended or overloaded count against a target?** It does, for one that's still at fault when the program catches up. So a healthy target may be hung if it had over 64 KB to print meanwhile. Sparing it would let a babbling one put off its kill, and not counting that time would spare a stuck one for longer. And a hold that's too long only in real time is missed if it ends meanwhile, since a line doesn't show when it was printed.
 - **Should a target share this program's standard error?** It does. So a healthy one that writes there may crash if that's a closed pipe, a full disk or a terminal with `stty tostop`, and may be hung if nobody is reading it. The alternative is to pipe each target's remarks into the log.
-- **Is a target that's slow to die hung, or crashed?** Hung, if the clock is low and it isn't gone by the deadline, as when it exits with a gigabyte to free. `--slack` avoids that. The alternative is to go by its exit status.
-- **How long is a hold that began at a wild timestamp?** It counts from its `SCL 0`. So after `9000000 SCL 0; 10 SDA 1; 20 SDA 0; 5000 SCL 1` a target is corrupted, and not hung. The alternative is to count from any accepted line in the hold.
 
 ## Rules that must always hold
 1. Every plan in my campaign is run, and is in the report once, in exactly one class.
@@ -19,6 +12,13 @@
 7. A plan is never called recovered unless its target ended well and left the bus idle.
 
 ## Other rules
+- README.md defines how the simulator is called, what it prints and the campaign file. A simulator that differs needs a wrapper script.
+- A hold that's too long by either clock, the trace's or the real one, is hung. A simulator may jump ahead in its own time, and a stuck one prints nothing.
+- Every campaign states a time limit, so that a target that never ends gets a class too.
+- A rejected line is still "the previous line", for its timestamp alone. After 100, 50, 60, only the 50 is rejected.
+- Time in which this program is suspended or overloaded counts against a target that's still at fault when the program catches up. So a healthy target may be hung if it had over 64 KB to print meanwhile. And a hold that's too long only in real time is missed if it ends meanwhile.
+- A target that's slow to die is hung if the clock is low and it isn't gone by the deadline, as when it exits with a gigabyte to free. `--slack` avoids that.
+- A hold counts from its `SCL 0`, even at a wild timestamp. So after `9000000 SCL 0; 10 SDA 1; 20 SDA 0; 5000 SCL 1` a target is corrupted, and not hung.
 - A hold of exactly the deadline is in time. A second `SCL 0` doesn't restart it. If the trace went back in time during a hold, the hold counts from the earliest timestamp of its accepted `SCL 0` lines.
 - In real time, a hold counts from when its line is read. Before a target is killed, what it has printed is read, up to 64 KB at least (see above), so suspending this program doesn't make it hung. A kill doesn't wait for the other targets to be quiet.
 - A deadline of over 2^60 microseconds counts as that.
