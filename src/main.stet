@@ -1,5 +1,6 @@
 // stuckbus CAMPAIGN --simulator PROGRAM [--jobs N] [--slack DURATION]
 import cli
+import exec
 import io
 import system
 import ./campaign
@@ -24,6 +25,18 @@ Options is cli.Cli {
 }
 
 type Slack = Duration where it >= 0s
+
+// A target has nothing of this program's to write to. Otherwise whoever is at the other end could
+// block or fail its writes, and so decide its class.
+claim before Exec.spawn(_, start) {
+  is_private(start.input)
+    and is_private(start.output)
+    and is_private(start.error)
+    and start.extra_fds.is_empty()
+    and not start.passes_inherited_fds
+}
+
+spec fn is_private(stream: exec.Stdio) -> Bool { stream is :pipe | :default | :discard }
 
 const all_recovered = 0
 const some_did_not_recover = 1
