@@ -21,6 +21,13 @@ pub fn LogQueue.add(
   with Log = edit self { logging.log(level, message, fields) }
 }
 
+// Unlike `add`, this doesn't cut the text off at 1,000 bytes.
+pub fn LogQueue.add_remark(edit self, plan: Size, remark: [u8]) {
+  text = remark.utf8_lossy()
+  fields = [system.LogField.number("plan", plan), system.LogField.text("text", text)]
+  @record(system.LogRecord("remark", :info, fields, max_text_bytes: text.size))
+}
+
 LogQueue is Log {
   forward is_enabled
   fn record(edit self, record: system.LogRecord) { @line(record.text()) }
@@ -34,8 +41,7 @@ LogQueue is Log {
 
 pub fn LogQueue.is_empty(self) -> Bool { @unsent.is_empty() }
 
-// Writes what there's room for, a line at a time so that a target's own remarks don't split one. A
-// line that fails, as on a full disk, is dropped.
+// Writes what there's room for. A line that fails, as on a full disk, is dropped.
 pub fn LogQueue.send(edit self) {
   stream = @stream else return
   while @unsent.pop_front() is some(line) {

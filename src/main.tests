@@ -1,5 +1,5 @@
 // These tests run the real main on a simulated machine.
-import exec { Script }
+import exec { Script, ScriptStep }
 import sim
 import server/scenarios { CommandResult, run_command, start_command }
 
@@ -69,6 +69,48 @@ test "the exit code is 0 if every plan recovered, or there are none" {
 
 // Its duration chooses the script that a test registers for "9".
 const custom = `{"fault": "stretch", "duration_us": 9}`
+
+test "a plan's remarks are logged between its launch and its class, down to its last words" {
+  (last_step, verdict) = each(
+    (ScriptStep.sleep(1ms), `class="crashed" reason="exited with code 70"`),
+    (ScriptStep.sleep(1h), `class="hung" reason="was still running at the time limit"`),
+  )
+  with_plans("{short_stretch}, {custom}", () => {
+    steps: List<ScriptStep> = [
+      :stderr("sim: \"a\"\t\u{1b}\n\n42\r\nwatch"),
+      :sleep(1ms),
+      :stderr("dog"),
+      last_step,
+    ]
+    Exec.register("/bin/target", Script { steps, code: 70 }, ["9"])
+    log = run_command("{command} --jobs 1").stderr
+    expect log.lines().filter(line => line.starts_with("info:"))[2..] == [
+      `info: launched plan=1 fault="stretch" seed=3203168211198807973`,
+      `info: remark plan=1 text="sim: \x22a\x22\x09\x1b"`,
+      `info: remark plan=1 text=""`,
+      `info: remark plan=1 text="42"`,
+      `info: remark plan=1 text="watchdog"`,
+      "info: classified plan=1 {verdict}",
+    ]
+  })
+}
+
+test "a long remark is logged in full, in pieces of 4,096 bytes" {
+  with_plans(custom, () => {
+    steps: List<ScriptStep> = [
+      :stdout("100 SCL 0\n"),
+      :stderr("x".repeat(200_000)),
+      :stdout("500 SCL 1\n"),
+      :stderr("\nfinished\n"),
+    ]
+    Exec.register("/bin/target", Script { steps }, ["9"])
+    result = run_command(command)
+    texts = List.filled(48, "x".repeat(4096)) + ["x".repeat(3392), "finished"]
+    expect result.exit_code == 0
+    expect result.stderr.lines().filter(line => line.contains("remark")).map(line => copy line)
+      == texts.map(text => "info: remark plan=0 text=\"{text}\"")
+  })
+}
 
 test "one plan that didn't recover makes the exit code 1" {
   other = each(

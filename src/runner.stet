@@ -8,6 +8,7 @@ import tasks
 import ./campaign { Plan }
 import ./findings { Finding }
 import ./log_queue { LogQueue }
+import ./remarks { RemarkReader }
 import ./schedule { Jobs, Schedule }
 import ./target
 import ./trace
@@ -24,7 +25,13 @@ pub data Options { simulator: Setting, jobs: Jobs, slack: Duration }
 pub data CannotRun { index: Size, reason: Text }
 
 // Only `processes` reads from `pipe`, and closes it at its end.
-type Slot { watch: Watch, pipe: net.ConnId, lines: streams.LineReader, is_killed: Bool = false }
+type Slot {
+  watch: Watch,
+  pipe: net.ConnId,
+  lines: streams.LineReader,
+  remarks: RemarkReader,
+  is_killed: Bool = false,
+}
 
 // `slots` and `processes` are keyed by the plan's index. A plan keeps its slot until all of its
 // processes are gone.
@@ -57,7 +64,7 @@ pub fn run(plans: [Plan], options: Options) -> List<Finding> {
   claim never uses Schedule.finish except [Runner.handle]
 
   // A write to the usual log blocks the whole program while standard error is full.
-  claim never uses Log except [LogQueue.add]
+  claim never uses Log except [LogQueue.add, LogQueue.add_remark]
 
   var runner = Runner {
     options,
@@ -85,7 +92,6 @@ fn Runner.run_round(edit self) {
   @log.send()
 }
 
-// A target shares standard error with the log, so it could get stuck there while that's behind.
 fn Runner.startable(self) -> Size? {
   if @is_machine_full or not @log.is_empty() { none } else { @schedule.startable() }
 }
@@ -171,6 +177,7 @@ fn Runner.launch(edit self, index: Size) {
     watch: Watch.new(limits, Clock.monotonic()),
     pipe,
     lines: streams.LineReader.new(max_line_bytes),
+    remarks: RemarkReader.new(),
   }
 }
 
@@ -185,9 +192,18 @@ fn Runner.handle(edit self, take event: children.Event<Size>) {
       edit slot = @slots.get(index) else panic("a running plan has a slot")
       slot.read(bytes, has_ended: false)
     }
+    :error(index, bytes) => {
+      edit slot = @slots.get(index) else panic("a running plan has a slot")
+      slot.remarks.add(bytes)
+      log_remarks(edit @log, index, edit slot.remarks)
+    }
     :exited(index, result) => @finish(index, result.status)
-    :error(_, _) | :writable(_) => panic("only a target's output is piped")
+    :writable(_) => panic("a target is sent no input")
   }
+}
+
+fn log_remarks(edit log: LogQueue, index: Size, edit remarks: RemarkReader) {
+  while remarks.next() is some(remark) { log.add_remark(index, remark) }
 }
 
 fn Slot.read(edit self, take bytes: List<u8>, has_ended: Bool) {
@@ -246,6 +262,8 @@ fn Runner.finish(edit self, index: Size, status: exec.ExitStatus) {
   ending = ending_of(index, status)
   var slot = @slots.swap_remove(index) else panic("a running plan has a slot")
   slot.read([], has_ended: true)
+  slot.remarks.end()
+  log_remarks(edit @log, index, edit slot.remarks)
 
   // A target can pass its deadline by its timestamps and exit, before there's a chance to kill it.
   if not slot.is_killed and slot.watch.has_missed_deadline() {

@@ -30,11 +30,11 @@ fn stretches(time: Duration) -> Script {
   }
 }
 
-test "the simulator is given the fault, its duration and the seed, a group and our standard error" {
+test "the simulator is given the fault, its duration and the seed, a group and a pipe for remarks" {
   expect run_scripts([stretches(1ms)]) == [:bus_idle]
   expect Exec.calls == [["/bin/target", "stretch", "40", "6457827717110365317"]]
   expect Exec.start_settings[0].group is :tree(_)
-  expect Exec.start_settings[0].error is :inherit
+  expect Exec.start_settings[0].error is :pipe
 }
 
 test "each target is given its own plan" {
@@ -91,6 +91,31 @@ test "chatter doesn't put off the deadline" {
   for at in 0..20 { steps += [:stdout("{at} SCL 0\n"), :sleep(30ms)] }
   expect run_scripts([Script { steps: steps + [:stdout("20 SCL 1\n")] }])
     == [:held_clock_in_real_time]
+}
+
+test "a remark is never a trace line" {
+  scripts = [
+    Script { steps: [:stdout("100 SCL 0\n500 SCL 1\n"), :stderr("7 SCL 0\n")] },
+    Script { steps: [:stderr("100 SDA 0\n190 SDA 1\n")] },
+    Script { steps: [:stdout("100 SCL 0\n"), :stderr("101 SCL 1\n"), :sleep(1h)] },
+    Script {
+      steps: [:stdout("1 SD"), :sleep(1s), :stderr("oops\n"), :sleep(1s), :stdout("A 1\n")],
+    },
+  ]
+  expect run_scripts(scripts) == [:bus_idle, :no_trace, :held_clock_in_real_time, :bus_idle]
+}
+
+test "remarks don't put off a deadline or a time limit" {
+  sim.set_max_delay(0ms)
+  (printed, limit, finding) = each(
+    ("1 SCL 0\n", 100ms, Finding.held_clock_in_real_time),
+    ("1 SDA 1\n", 5s, Finding.outlasted_time_limit),
+  )
+  var steps: List<ScriptStep> = [:stdout(printed)]
+  for _ in 0..200 { steps += [:stderr("spinning\n"), :sleep(limit / 100)] }
+  start = Clock.monotonic()
+  expect run_scripts([Script { steps }]) == [finding]
+  expect limit < Clock.monotonic() - start < limit + 5ms
 }
 
 test "slack gives a slow target more real time" {

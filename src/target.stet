@@ -7,7 +7,7 @@ import ./campaign { Plan }
 pub fn start(simulator: Setting, plan: Plan) -> exec.StartResult {
   fault = exec.any_argument(plan.fault.name)
   duration = exec.any_argument(plan.duration_text())
-  options = exec.Start { output: :pipe, error: :inherit, group: :tree(0s) }
+  options = exec.Start { output: :pipe, error: :pipe, group: :tree(0s) }
   exec.start("{simulator} {fault} {duration} {plan.seed}", options)
 }
 

@@ -47,4 +47,15 @@ if script -V > /dev/null 2>&1; then
   check 'a terminal with tostop'
 fi
 
+# Both logs have each plan's lines, in order.
+for log in log late_log; do
+  test "$(wc -l < $log)" = $((300 * 23))
+  awk '{ step = seen[$3]++ }
+       step == 0 { is_right = $2 == "launched"; seeds[$3] = substr($5, 6) }
+       step == 1 { is_right = $0 ~ "^info: remark .* text=.sim: starting stretch seed " seeds[$3] }
+       step > 1 { is_right = $0 ~ "^info: remark .* step " step - 1 " .* seed " seeds[$3] }
+       step == 22 { is_right = $2 == "classified" }
+       !is_right { print "out of place: " $0; exit 1 }' $log
+done
+
 exit $failed

@@ -35,4 +35,4 @@ diff - found <<'END'
 7 crashed tried to use the terminal
 8 hung held the clock low past its deadline, in real time
 END
-grep -qx 'a remark of the simulator' log
+grep -qx 'info: remark plan=0 text="a remark of the simulator"' log

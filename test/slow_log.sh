@@ -3,13 +3,13 @@
 set -eu
 
 # By its duration, a target lets go of the clock 2 s too late, fills standard error so that its
-# class can't be logged, or would be stuck in its remark if it were started before there's room.
+# class can't be logged, or has a remark to make while that's full.
 cat > target <<'END'
 #!/bin/sh
 echo 0 SCL 0
 case $2 in
   1) sleep 3 ;;
-  2) echo 1 SCL 1; timeout 0.3 yes '' >&2 ;;
+  2) echo 1 SCL 1; yes '' | head -n 100000 >&2 ;;
   3) echo 'a remark' >&2 ;;
 esac
 echo 1 SCL 1
