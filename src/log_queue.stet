@@ -5,13 +5,23 @@ import logging
 import net
 import system
 
-// `stream` is standard error. If the system can't open it this way, the usual log has to do.
-pub type LogQueue { stream: net.ConnId?, unsent: Deque<List<u8>> = Deque() }
+// With this much waiting, remarks are dropped.
+const max_waiting_bytes = 16 << 20
+
+// Lines are written together up to this size, which a pipe takes whole or not at all.
+const max_batch_bytes = 4096
+
+pub type LogQueue {
+  stream: net.ConnId?,  // Standard error. If it can't be opened this way, the usual log has to do.
+  unsent: Deque<List<u8>> = Deque(),
+  waiting_bytes: Size = 0,
+}
 
 pub fn LogQueue.new() -> LogQueue {
   LogQueue { stream: if Exec.standard_stream(:error) is :ok(stream) { stream } else { none } }
 }
 
+// The line is never dropped to make room.
 pub fn LogQueue.add(
   edit self,
   level: logging.Level,
@@ -19,13 +29,21 @@ pub fn LogQueue.add(
   fields: [(LogLine, LogLine)],
 ) {
   with Log = edit self { logging.log(level, message, fields) }
+  @send()
 }
 
-// Unlike `add`, this doesn't cut the text off at 1,000 bytes.
-pub fn LogQueue.add_remark(edit self, plan: Size, remark: [u8]) {
+// Returns false if the remark was dropped. Otherwise it waits for the next `send`.
+pub fn LogQueue.add_remark(edit self, plan: Size, remark: [u8]) -> Bool {
+  claim result == (old @waiting_bytes < 16 * 1024 * 1024)
+  claim result or identical(self, old self)
+
+  if @waiting_bytes >= max_waiting_bytes { return false }
+
+  // `logging.log` would cut the text off at 1,000 bytes.
   text = remark.utf8_lossy()
   fields = [system.LogField.number("plan", plan), system.LogField.text("text", text)]
   @record(system.LogRecord("remark", :info, fields, max_text_bytes: text.size))
+  true
 }
 
 LogQueue is Log {
@@ -34,20 +52,28 @@ LogQueue is Log {
 
   fn line(edit self, line: LogLine) {
     if @stream is none { return Log.line(line) }
-    @unsent.push_back(concat(["{line}\n"]))
-    @send()
+    bytes = "{line}\n".into_bytes()
+    @waiting_bytes += bytes.size
+    if edit @unsent.last() is some(batch) and batch.size + bytes.size <= max_batch_bytes {
+      batch.extend(bytes)
+    } else {
+      @unsent.push_back(bytes)
+    }
   }
 }
 
 pub fn LogQueue.is_empty(self) -> Bool { @unsent.is_empty() }
 
-// Writes what there's room for. A line that fails, as on a full disk, is dropped.
+// Writes what there's room for. What can't be written at all, as on a full disk, is dropped.
 pub fn LogQueue.send(edit self) {
   stream = @stream else return
-  while @unsent.pop_front() is some(line) {
-    if Net.write_some(stream, line) is :sent(count) and count < line.size {
-      @unsent.push_front(copy line[count..])
+  while @unsent.pop_front() is some(batch) {
+    if Net.write_some(stream, batch) is :sent(count) and count < batch.size {
+      @unsent.push_front(copy batch[count..])
+      @waiting_bytes -= count
       return
     }
+
+    @waiting_bytes -= batch.size
   }
 }

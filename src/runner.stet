@@ -30,6 +30,7 @@ type Slot {
   pipe: net.ConnId,
   lines: streams.LineReader,
   remarks: RemarkReader,
+  dropped_remarks: Int = 0,
   is_killed: Bool = false,
 }
 
@@ -195,15 +196,17 @@ fn Runner.handle(edit self, take event: children.Event<Size>) {
     :error(index, bytes) => {
       edit slot = @slots.get(index) else panic("a running plan has a slot")
       slot.remarks.add(bytes)
-      log_remarks(edit @log, index, edit slot.remarks)
+      slot.log_remarks(edit @log, index)
     }
     :exited(index, result) => @finish(index, result.status)
     :writable(_) => panic("a target is sent no input")
   }
 }
 
-fn log_remarks(edit log: LogQueue, index: Size, edit remarks: RemarkReader) {
-  while remarks.next() is some(remark) { log.add_remark(index, remark) }
+fn Slot.log_remarks(edit self, edit log: LogQueue, index: Size) {
+  while @remarks.next() is some(remark) {
+    if not log.add_remark(index, remark) { @dropped_remarks += 1 }
+  }
 }
 
 fn Slot.read(edit self, take bytes: List<u8>, has_ended: Bool) {
@@ -263,7 +266,10 @@ fn Runner.finish(edit self, index: Size, status: exec.ExitStatus) {
   var slot = @slots.swap_remove(index) else panic("a running plan has a slot")
   slot.read([], has_ended: true)
   slot.remarks.end()
-  log_remarks(edit @log, index, edit slot.remarks)
+  slot.log_remarks(edit @log, index)
+  if slot.dropped_remarks > 0 {
+    @log.add(:warn, "remarks dropped", [("plan", "{index}"), ("count", "{slot.dropped_remarks}")])
+  }
 
   // A target can pass its deadline by its timestamps and exit, before there's a chance to kill it.
   if not slot.is_killed and slot.watch.has_missed_deadline() {
