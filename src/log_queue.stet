@@ -29,7 +29,7 @@ pub fn LogQueue.add(
   fields: [(LogLine, LogLine)],
 ) {
   with Log = edit self { logging.log(level, message, fields) }
-  @send()
+  @send(until: Clock.monotonic())
 }
 
 // Returns false if the remark was dropped. Otherwise it waits for the next `send`.
@@ -64,8 +64,9 @@ LogQueue is Log {
 
 pub fn LogQueue.is_empty(self) -> Bool { @unsent.is_empty() }
 
-// Writes what there's room for. What can't be written at all, as on a full disk, is dropped.
-pub fn LogQueue.send(edit self) {
+// Writes what there's room for, but only one batch once it's past `until`. What can't be written at
+// all, as on a full disk, is dropped.
+pub fn LogQueue.send(edit self, until: MonotonicTime) {
   stream = @stream else return
   while @unsent.pop_front() is some(batch) {
     if Net.write_some(stream, batch) is :sent(count) and count < batch.size {
@@ -75,5 +76,6 @@ pub fn LogQueue.send(edit self) {
     }
 
     @waiting_bytes -= batch.size
+    if Clock.monotonic() > until { return }
   }
 }

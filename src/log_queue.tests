@@ -12,7 +12,7 @@ fn paused_log() -> LogQueue {
 
 fn send_all(edit log: LogQueue) {
   _ = tasks.sleep(1s)
-  while not log.is_empty() { log.send() }
+  while not log.is_empty() { log.send(until: Clock.monotonic() + 1ms) }
   expect log.waiting_bytes == 0
 }
 

@@ -8,7 +8,7 @@ import tasks
 import ./campaign { Plan }
 import ./findings { Finding }
 import ./log_queue { LogQueue }
-import ./remarks { RemarkReader }
+import ./remark_log { RemarkLog }
 import ./schedule { Jobs, Schedule }
 import ./target
 import ./trace
@@ -19,20 +19,16 @@ const max_line_bytes = 4096
 
 const log_retry_time = 10ms
 
+// Past this, the log has to wait for the next round, so that it can't delay a kill.
+const log_time_per_round = 1ms
+
 pub data Options { simulator: Setting, jobs: Jobs, slack: Duration }
 
 // The fault is the machine's or the operator's, so it mustn't become a plan's class.
 pub data CannotRun { index: Size, reason: Text }
 
 // Only `processes` reads from `pipe`, and closes it at its end.
-type Slot {
-  watch: Watch,
-  pipe: net.ConnId,
-  lines: streams.LineReader,
-  remarks: RemarkReader,
-  dropped_remarks: Int = 0,
-  is_killed: Bool = false,
-}
+type Slot { watch: Watch, pipe: net.ConnId, lines: streams.LineReader, is_killed: Bool = false }
 
 // `slots` and `processes` are keyed by the plan's index. A plan keeps its slot until all of its
 // processes are gone.
@@ -42,6 +38,7 @@ type Runner {
   schedule: Schedule,
   slots: Map<Size, Slot>,
   processes: Children<Size>,
+  remarks: RemarkLog,
   log: LogQueue,
   is_machine_full: Bool = false,  // The system refused a start, and no target has ended since.
 }
@@ -73,10 +70,11 @@ pub fn run(plans: [Plan], options: Options) -> List<Finding> {
     schedule: Schedule.new(plans.size, options.jobs),
     slots: Map(),
     processes: Children<Size>.new(max_queued_bytes: 0),
+    remarks: RemarkLog.new(),
     log: LogQueue.new(),
   }
 
-  while not (runner.schedule.is_done() and runner.log.is_empty()) { runner.run_round() }
+  while not (runner.schedule.is_done() and runner.has_logged_all()) { runner.run_round() }
   runner.schedule.findings()
 }
 
@@ -90,15 +88,35 @@ fn Runner.run_round(edit self) {
   now = Clock.monotonic()
   if now > @next_due_at() { @catch_up(now) }
   @kill_overdue(now)
-  @log.send()
+  @write_log()
 }
 
+fn Runner.write_log(edit self) {
+  until = Clock.monotonic() + log_time_per_round
+  loop {
+    match @remarks.take_turn(edit @log) {
+      some(:caught_up(index)) => @processes.pause(index, :error, false)
+      some(:complete(index)) => if @schedule.stages[index] is :done(finding) {
+        log_class(edit @log, index, finding)
+      }
+      none => {}
+    }
+
+    @log.send(until)
+    if not @remarks.has_work() or Clock.monotonic() > until { return }
+  }
+}
+
+fn Runner.has_logged_all(self) -> Bool { @remarks.plan_count() == 0 and @log.is_empty() }
+
+// A plan that has ended counts until its remarks are out of the way, or those could pile up.
 fn Runner.startable(self) -> Size? {
-  if @is_machine_full or not @log.is_empty() { none } else { @schedule.startable() }
+  has_room = not @is_machine_full and @remarks.plan_count() < @options.jobs
+  if has_room and @log.is_empty() { @schedule.startable() } else { none }
 }
 
 fn Runner.time_to_wait(self) -> Duration {
-  if @startable() is not none { return 0s }
+  if @startable() is not none or @remarks.has_work() { return 0s }
   until_due = max(@next_due_at() - Clock.monotonic() + 1us, 0s)
   if @log.is_empty() { until_due } else { min(until_due, log_retry_time) }
 }
@@ -168,6 +186,7 @@ fn Runner.launch(edit self, index: Size) {
 
   @schedule.start(index)
   if not @processes.add(index, started, stop: target.kill_at_once) { panic("a plan starts once") }
+  @remarks.begin(index)
   @log.add(:info, "launched", [
     ("plan", "{index}"),
     ("fault", "{plan.fault.name}"),
@@ -178,7 +197,6 @@ fn Runner.launch(edit self, index: Size) {
     watch: Watch.new(limits, Clock.monotonic()),
     pipe,
     lines: streams.LineReader.new(max_line_bytes),
-    remarks: RemarkReader.new(),
   }
 }
 
@@ -193,20 +211,20 @@ fn Runner.handle(edit self, take event: children.Event<Size>) {
       edit slot = @slots.get(index) else panic("a running plan has a slot")
       slot.read(bytes, has_ended: false)
     }
-    :error(index, bytes) => {
-      edit slot = @slots.get(index) else panic("a running plan has a slot")
-      slot.remarks.add(bytes)
-      slot.log_remarks(edit @log, index)
+    :error(index, bytes) => @queue_remarks(index, bytes)
+    :exited(index, result) => {
+      @remarks.end(index)
+      @finish(index, result.status)
     }
-    :exited(index, result) => @finish(index, result.status)
     :writable(_) => panic("a target is sent no input")
   }
 }
 
-fn Slot.log_remarks(edit self, edit log: LogQueue, index: Size) {
-  while @remarks.next() is some(remark) {
-    if not log.add_remark(index, remark) { @dropped_remarks += 1 }
-  }
+// No more is read until these bytes are logged or dropped, which bounds the memory. So a target may
+// wait for this program, but never for the log's reader.
+fn Runner.queue_remarks(edit self, index: Size, bytes: [u8]) {
+  @remarks.add(index, bytes)
+  @processes.pause(index, :error, true)
 }
 
 fn Slot.read(edit self, take bytes: List<u8>, has_ended: Bool) {
@@ -265,21 +283,18 @@ fn Runner.finish(edit self, index: Size, status: exec.ExitStatus) {
   ending = ending_of(index, status)
   var slot = @slots.swap_remove(index) else panic("a running plan has a slot")
   slot.read([], has_ended: true)
-  slot.remarks.end()
-  slot.log_remarks(edit @log, index)
-  if slot.dropped_remarks > 0 {
-    @log.add(:warn, "remarks dropped", [("plan", "{index}"), ("count", "{slot.dropped_remarks}")])
-  }
 
   // A target can pass its deadline by its timestamps and exit, before there's a chance to kill it.
   if not slot.is_killed and slot.watch.has_missed_deadline() {
     log_timeout(edit @log, @plans[index], slot.watch)
   }
 
-  finding = slot.watch.finding(ending)
-  @schedule.finish(index, finding)
+  @schedule.finish(index, slot.watch.finding(ending))
   @is_machine_full = false
-  @log.add(:info, "classified", [
+}
+
+fn log_class(edit log: LogQueue, index: Size, finding: Finding) {
+  log.add(:info, "classified", [
     ("plan", "{index}"),
     ("class", "{finding.class().name}"),
     ("reason", "{finding.reason()}"),

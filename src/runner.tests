@@ -300,6 +300,7 @@ fn run_with_stall(script: Script, stall: Duration) -> Finding {
     schedule: Schedule.new(1, jobs: 1),
     slots: Map(),
     processes: Children<Size>.new(max_queued_bytes: 0),
+    remarks: RemarkLog.new(),
     log: LogQueue.new(),
   }
 
