@@ -64,6 +64,10 @@ LogQueue is Log {
 
 pub fn LogQueue.is_empty(self) -> Bool { @unsent.is_empty() }
 
+pub fn LogQueue.wait_for_room(self) {
+  if @stream is some(stream) { _ = Net.wait_for_any([], [stream]) }
+}
+
 // Writes what there's room for, but only one batch once it's past `until`. What can't be written at
 // all, as on a full disk, is dropped.
 pub fn LogQueue.send(edit self, until: MonotonicTime) {

@@ -1,9 +1,11 @@
 // A fake of whoever is at the other end of standard error.
 import exec
 import net
+import tasks
 
 pub port LogReader {
   receive(bytes: [u8]) -> taken(Size) | gone
+  time_until_ready() -> Duration
 }
 
 // From `resumes_at` on, it takes up to `max_write_bytes` of each write, unless it has quit.
@@ -22,6 +24,8 @@ pub FakeReader is LogReader {
     @received.extend(taken)
     :taken(taken.size)
   }
+
+  fn time_until_ready(self) -> Duration { max(@resumes_at - Clock.monotonic(), 0s) }
 }
 
 // Gives every write to the reader, since the program writes to no stream but its log.
@@ -39,7 +43,6 @@ pub WritesToReader is Net {
     write_counted,
     read_some,
     peek,
-    wait_for_any,
     wait_for_close,
     bytes_written,
     unacked_bytes,
@@ -52,6 +55,11 @@ pub WritesToReader is Net {
     is_open,
     keep_open,
     attach_to_task
+
+  fn wait_for_any(self, to_read: [net.ConnId], to_write: [net.ConnId]) -> Net.wait_for_any {
+    if to_write.is_empty() { return Net.wait_for_any(to_read, to_write) }
+    if tasks.sleep(LogReader.time_until_ready()) is :woke { :ready([0]) } else { :canceled }
+  }
 
   fn write_some(self, _stream: net.Conn, bytes: [u8]) -> Net.write_some {
     if LogReader.receive(bytes) is :taken(count) { :sent(count) } else { :closed }

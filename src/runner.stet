@@ -17,8 +17,6 @@ import ./watch { Ending, Limits, Watch }
 // No trace line is nearly this long. Without a limit, a babbling target could use up the memory.
 const max_line_bytes = 4096
 
-const log_retry_time = 10ms
-
 // Past this, the log has to wait for the next round, so that it can't delay a kill.
 const log_time_per_round = 1ms
 
@@ -81,7 +79,7 @@ pub fn run(plans: [Plan], options: Options) -> List<Finding> {
 // A round starts at most one target, so that a long run of starts can't delay a kill.
 fn Runner.run_round(edit self) {
   if @startable() is some(index) { @launch(index) }
-  tasks.limit_waits(@time_to_wait(), () => @processes.wait())
+  @wait(@time_to_wait())
   while @processes.next() is some(event) { @handle(event) }
 
   // If this program was held up, an overdue target's release of the clock may still be in its pipe.
@@ -89,6 +87,15 @@ fn Runner.run_round(edit self) {
   if now > @next_due_at() { @catch_up(now) }
   @kill_overdue(now)
   @write_log()
+}
+
+// Returns as soon as a target has news or more can be logged.
+fn Runner.wait(edit self, limit: Duration) {
+  time = if @remarks.has_work() { 0s } else { limit }
+  tasks.limit_waits(time, () => {
+    if time == 0s or @log.is_empty() { return @processes.wait() }
+    _ = tasks.race(() => @processes.wait(), () => @log.wait_for_room())
+  })
 }
 
 fn Runner.write_log(edit self) {
@@ -116,9 +123,8 @@ fn Runner.startable(self) -> Size? {
 }
 
 fn Runner.time_to_wait(self) -> Duration {
-  if @startable() is not none or @remarks.has_work() { return 0s }
-  until_due = max(@next_due_at() - Clock.monotonic() + 1us, 0s)
-  if @log.is_empty() { until_due } else { min(until_due, log_retry_time) }
+  if @startable() is not none { return 0s }
+  max(@next_due_at() - Clock.monotonic() + 1us, 0s)
 }
 
 fn Runner.next_due_at(self) -> MonotonicTime {

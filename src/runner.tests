@@ -1,8 +1,9 @@
 import exec { FakeExec, FakeStreams, Script, ScriptStep, Scripts }
 import sim
 import ./campaign
+import ./log_reader { FakeReader, LogReader, WritesToReader, open_standard_error }
 
-with Exec, Scripts = FakeExec.new(), Net = FakeStreams.new()
+with Exec, Scripts = FakeExec.new(), Net = FakeStreams.new(), LogReader = FakeReader {}
 
 // The deadline is 100 ms, and the time limit is 5 s.
 fn plans_for(entries: Str) -> List<Plan> {
@@ -289,6 +290,20 @@ test "whatever its neighbors do, a target's own hold decides whether it's hung" 
   neighbors = List.filled_by(crowd, n => kinds[n % kinds.size].script(100ms + n * 1ms))
   (held, finding) = each((99ms, Finding.bus_idle), (105ms, Finding.held_clock_in_real_time))
   expect run_scripts([stretches(held)] + neighbors, jobs: crowd + 1)[0] == finding
+}
+
+fn pause_reader(time: Duration) {
+  open_standard_error()
+  LogReader.resumes_at = Clock.monotonic() + time
+}
+
+test "the log goes on as soon as its reader does, without polling" with Net = WritesToReader {} {
+  sim.set_max_delay(0ms)
+  pause_reader(2005ms)
+  expect run_scripts([stretches(1h)]) == [:held_clock_in_real_time]
+  expect Clock.monotonic() - LogReader.resumes_at < 2ms
+  expect LogReader.received.utf8_lossy().lines().size == 3
+  expect LogReader.receive.calls.size < 20
 }
 
 // Holds up the loop for `stall`, once it has read the first line of the only target.
