@@ -56,7 +56,8 @@ type Runner {
 pub fn run(plans: [Plan], options: Options) -> List<Finding> {
   claim if succeeds { result.size == plans.size }
   claim never uses target.start except [Runner.launch]
-  claim never uses Children.stop except [Runner.kill_overdue]
+  claim never uses Children.stop except [Runner.kill_overdue, Runner.abandon]
+  claim if succeeds { Runner.abandon never called }
   claim never uses Schedule.finish except [Runner.handle]
 
   // A write to the usual log blocks the whole program while standard error is full.
@@ -72,8 +73,31 @@ pub fn run(plans: [Plan], options: Options) -> List<Finding> {
     log: LogQueue.new(),
   }
 
-  while not (runner.schedule.is_done() and runner.has_logged_all()) { runner.run_round() }
+  while not (runner.schedule.is_done() and runner.has_logged_all()) {
+    runner.run_round() catch cannot_run {
+      runner.abandon()
+      fail cannot_run
+    }
+  }
+
   runner.schedule.findings()
+}
+
+// Kills the running targets, and finishes the log with their last remarks. They get no class.
+fn Runner.abandon(edit self) {
+  for index, _ in @slots { @processes.stop(index) }
+  while not @has_logged_all() {
+    @wait(forever)
+    while @processes.next() is some(event) {
+      match event {
+        :error(index, bytes) => @queue_remarks(index, bytes)
+        :exited(index, _) => @remarks.end(index)
+        :output(_, _) | :writable(_) => {}
+      }
+    }
+
+    @write_log()
+  }
 }
 
 // A round starts at most one target, so that a long run of starts can't delay a kill.

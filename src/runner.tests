@@ -306,6 +306,38 @@ test "the log goes on as soon as its reader does, without polling" with Net = Wr
   expect LogReader.receive.calls.size < 20
 }
 
+test "a campaign that has to stop kills its targets, and still logs what they wrote"
+    with Net = WritesToReader {} {
+  sim.set_max_delay(0ms)
+  open_standard_error()
+  plans = register([
+    Script { steps: [:stderr("one\ntwo"), :sleep(1h)] },
+    Script { steps: [:stdout("1 SDA 1\n"), :sleep(1s)] },
+    Script { runnable: false },
+  ])
+  start = Clock.monotonic()
+  expect run(plans, Options { simulator: "/bin/target", jobs: 2, slack: 0s }) fails CannotRun {
+    index: 2,
+    ..,
+  }
+
+  expect Clock.monotonic() - start < 2s
+  log = LogReader.received.utf8_lossy()
+  expect log.lines().filter(line => not line.contains("launched")) == [
+    `info: remark plan=0 text="one"`,
+    `info: classified plan=1 class="recovered" reason="left the bus idle"`,
+    `info: remark plan=0 text="two"`,
+  ]
+}
+
+test "a target whose ending is unknown stops the campaign, after its remarks"
+    with Net = WritesToReader {} {
+  pause_reader(1s)
+  Exec.wait.answer_next(:closed)
+  expect run_scripts([Script { steps: [:stderr("bye")] }]) fails CannotRun { index: 0, .. }
+  expect LogReader.received.ends_with("info: remark plan=0 text=\"bye\"\n")
+}
+
 // Holds up the loop for `stall`, once it has read the first line of the only target.
 fn run_with_stall(script: Script, stall: Duration) -> Finding {
   plans = register([script])
