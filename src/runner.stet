@@ -142,8 +142,8 @@ fn Runner.has_logged_all(self) -> Bool { @remarks.plan_count() == 0 and @log.is_
 
 // A plan that has ended counts until its remarks are out of the way, or those could pile up.
 fn Runner.startable(self) -> Size? {
-  has_room = not @is_machine_full and @remarks.plan_count() < @options.jobs
-  if has_room and @log.is_empty() { @schedule.startable() } else { none }
+  if @is_machine_full or @remarks.plan_count() >= @options.jobs { return none }
+  @schedule.startable()
 }
 
 fn Runner.time_to_wait(self) -> Duration {

@@ -306,6 +306,57 @@ test "the log goes on as soon as its reader does, without polling" with Net = Wr
   expect LogReader.receive.calls.size < 20
 }
 
+test "targets are started, killed and classified while nobody reads the log"
+    with Net = WritesToReader {} {
+  pause_reader(1h)
+  plans = register([stretches(1h), stretches(1ms), stretches(1h)])
+  (found, _) = tasks.all(
+    () => run(plans, Options { simulator: "/bin/target", jobs: 1, slack: 0s }),
+    () => {
+      _ = tasks.sleep(1s)
+      expect Exec.calls.size == 3 and Exec.signal(kind: :kill, group: true).calls.size == 2
+    },
+  )
+
+  expect found == [:held_clock_in_real_time, :bus_idle, :held_clock_in_real_time]
+}
+
+type Reader = keeps_up | takes_little | pauses | quits | pauses_and_quits
+data Talker { behavior: Behavior, remarks: u8, last_words: Bool }
+
+test "whatever the log's reader does, each plan has the same finding and its own remarks" (
+  talkers: List<Talker>,
+  jobs: FewJobs,
+  reader: Reader,
+) with Net = WritesToReader {} {
+  pause_reader(if reader is :pauses | :pauses_and_quits { 10s } else { 0s })
+  LogReader.has_quit = reader is :quits | :pauses_and_quits
+  if reader is :takes_little { LogReader.max_write_bytes = 1000 }
+  var scripts = List<Script>(), expected_remarks = List<List<Text>>()
+  for index, talker in talkers {
+    texts = List.filled_by(talker.remarks, n => "{index}.{n}")
+    written = texts.join("\n") + if talker.last_words or texts.is_empty() { "" } else { "\n" }
+    script = talker.behavior.script()
+    scripts.push(Script { ..script, steps: [ScriptStep.stderr(written)] + script.steps })
+    expected_remarks.push(texts.map(text => "info: remark plan={index} text=\"{text}\""))
+  }
+
+  expect run_scripts(scripts, jobs) == talkers.map(talker => expected(talker.behavior))
+  if LogReader.has_quit { return }
+  log = LogReader.received.utf8_lossy()
+  var logged = List.filled(talkers.size, List<Text>())
+  for line in log.lines().filter(line => line.starts_with("info:")) {
+    plan = line.words().get(2)?.trim_prefix("plan=").to_int() else panic("each line names its plan")
+    logged[plan].push(line)
+  }
+
+  for index, lines in logged {
+    expect lines[0].starts_with("info: launched")
+    expect lines[1..lines.size - 1] == expected_remarks[index]
+    expect lines[lines.size - 1].starts_with("info: classified")
+  }
+}
+
 test "a campaign that has to stop kills its targets, and still logs what they wrote"
     with Net = WritesToReader {} {
   sim.set_max_delay(0ms)

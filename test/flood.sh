@@ -25,15 +25,17 @@ check_log() {
 check_log
 test "$(grep -c dropped log)" = 0
 
-# This reader only begins once both targets have written everything.
+# This reader only begins once both targets have written everything, one after the other.
 echo ': > "done.$3"' >> target
-"$PROGRAM" c.json --simulator ./target 2>&1 > report | {
+"$PROGRAM" c.json --simulator ./target --jobs 1 2>&1 > report | {
   for _ in $(seq 600); do
     if [ "$(ls | grep -c '^done')" = 2 ]; then break; fi
     sleep 0.1
   done
+  ls | grep -c '^done' > finished
   cat > log
 }
 check_log
+test "$(cat finished)" = 2
 megabytes=$(($(wc -c < log) >> 20))
 test "$megabytes" = 16
