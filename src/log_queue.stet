@@ -4,6 +4,8 @@ import exec
 import logging
 import net
 import system
+import tasks
+import unix { Process }
 
 // With this much waiting, remarks are dropped.
 const max_waiting_bytes = 16 << 20
@@ -11,14 +13,18 @@ const max_waiting_bytes = 16 << 20
 // Lines are written together up to this size, which a pipe takes whole or not at all.
 const max_batch_bytes = 4096
 
+const foreground_check_time = 100ms
+
 pub type LogQueue {
   stream: net.ConnId?,  // Standard error. If it can't be opened this way, the usual log has to do.
+  is_terminal: Bool = false,
   unsent: Deque<List<u8>> = Deque(),
   waiting_bytes: Size = 0,
 }
 
 pub fn LogQueue.new() -> LogQueue {
-  LogQueue { stream: if Exec.standard_stream(:error) is :ok(stream) { stream } else { none } }
+  :ok(stream) = Exec.standard_stream(:error) else return LogQueue { stream: none }
+  LogQueue { stream, is_terminal: Exec.modes(stream) is :ok(_) }
 }
 
 // The line is never dropped to make room.
@@ -64,22 +70,51 @@ LogQueue is Log {
 
 pub fn LogQueue.is_empty(self) -> Bool { @unsent.is_empty() }
 
-pub fn LogQueue.wait_for_room(self) {
-  if @stream is some(stream) { _ = Net.wait_for_any([], [stream]) }
+// With `stty tostop`, a write would suspend this program while it's a background job.
+fn LogQueue.is_held_back(self) -> Bool {
+  stream = @stream else return false
+  @is_terminal
+    and Exec.modes(stream) is :ok(modes)
+    and modes.has(:tostop)
+    and Exec.foreground(stream) is :ok(group)
+    and group != Process.identity().process_group
 }
 
-// Writes what there's room for, but only one batch once it's past `until`. What can't be written at
-// all, as on a full disk, is dropped.
-pub fn LogQueue.send(edit self, until: MonotonicTime) {
+pub fn LogQueue.wait_for_room(self) {
   stream = @stream else return
-  while @unsent.pop_front() is some(batch) {
-    if Net.write_some(stream, batch) is :sent(count) and count < batch.size {
-      @unsent.push_front(copy batch[count..])
-      @waiting_bytes -= count
-      return
-    }
-
-    @waiting_bytes -= batch.size
-    if Clock.monotonic() > until { return }
+  if @is_held_back() {
+    _ = tasks.sleep(foreground_check_time)
+  } else {
+    _ = Net.wait_for_any([], [stream])
   }
+}
+
+// Writes what there's room for, but only one batch once it's past `until`.
+pub fn LogQueue.send(edit self, until: MonotonicTime) {
+  if @is_empty() or @is_held_back() { return }
+  while @send_batch() and Clock.monotonic() <= until {}
+}
+
+// Waits until everything is written, even if that suspends this program. So no target may be
+// running.
+pub fn LogQueue.flush(edit self) {
+  stream = @stream else return
+  while not @is_empty() {
+    if not @send_batch() { _ = Net.wait_for_any([], [stream]) }
+  }
+}
+
+// Returns false if there's no batch, or no room for all of it. One that can't be written at all, as
+// on a full disk, is dropped.
+fn LogQueue.send_batch(edit self) -> Bool {
+  stream = @stream else return false
+  batch = @unsent.pop_front() else return false
+  if Net.write_some(stream, batch) is :sent(count) and count < batch.size {
+    @unsent.push_front(copy batch[count..])
+    @waiting_bytes -= count
+    return false
+  }
+
+  @waiting_bytes -= batch.size
+  true
 }

@@ -73,20 +73,21 @@ pub fn run(plans: [Plan], options: Options) -> List<Finding> {
     log: LogQueue.new(),
   }
 
-  while not (runner.schedule.is_done() and runner.has_logged_all()) {
+  while not (runner.schedule.is_done() and runner.remarks.plan_count() == 0) {
     runner.run_round() catch cannot_run {
       runner.abandon()
       fail cannot_run
     }
   }
 
+  runner.log.flush()
   runner.schedule.findings()
 }
 
 // Kills the running targets, and finishes the log with their last remarks. They get no class.
 fn Runner.abandon(edit self) {
   for index, _ in @slots { @processes.stop(index) }
-  while not @has_logged_all() {
+  while @remarks.plan_count() > 0 {
     @wait(forever)
     while @processes.next() is some(event) {
       match event {
@@ -98,6 +99,8 @@ fn Runner.abandon(edit self) {
 
     @write_log()
   }
+
+  @log.flush()
 }
 
 // A round starts at most one target, so that a long run of starts can't delay a kill.
@@ -137,8 +140,6 @@ fn Runner.write_log(edit self) {
     if not @remarks.has_work() or Clock.monotonic() > until { return }
   }
 }
-
-fn Runner.has_logged_all(self) -> Bool { @remarks.plan_count() == 0 and @log.is_empty() }
 
 // A plan that has ended counts until its remarks are out of the way, or those could pile up.
 fn Runner.startable(self) -> Size? {

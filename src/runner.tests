@@ -300,9 +300,17 @@ fn pause_reader(time: Duration) {
 test "the log goes on as soon as its reader does, without polling" with Net = WritesToReader {} {
   sim.set_max_delay(0ms)
   pause_reader(2005ms)
-  expect run_scripts([stretches(1h)]) == [:held_clock_in_real_time]
-  expect Clock.monotonic() - LogReader.resumes_at < 2ms
-  expect LogReader.received.utf8_lossy().lines().size == 3
+  lasts = each(0s, 4s)
+  plans = register([Script { steps: [:stdout("1 SDA 1\n"), :sleep(lasts)] }])
+  _ = tasks.all(
+    () => run(plans, Options { simulator: "/bin/target", jobs: 1, slack: 0s }),
+    () => {
+      _ = tasks.sleep(2007ms)
+      expect LogReader.received.starts_with("info: launched")
+    },
+  )
+
+  expect LogReader.received.utf8_lossy().lines().size == 2
   expect LogReader.receive.calls.size < 20
 }
 

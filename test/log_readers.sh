@@ -1,5 +1,5 @@
 #!/bin/sh
-# Healthy targets that write on standard error recover, wherever the log goes.
+# Targets that write on standard error get the same class, wherever the log goes.
 set -eu
 
 cat > target <<'END'
@@ -45,6 +45,19 @@ check 'a reader that quits'
 if script -V > /dev/null 2>&1; then
   script -qc 'stty tostop; ./campaign' /dev/null < /dev/null > /dev/null
   check 'a terminal with tostop'
+
+  # A write there would suspend a background job. This one only comes to the foreground after its
+  # target has let go of the clock, far too late.
+  mkdir background
+  cd background
+  printf '#!/bin/sh\nseq 1000 >&2; echo 0 SCL 0; sleep 3; echo 1 SCL 1\n' > target
+  chmod +x target
+  sed 's/"plans".*/"plans": [{"fault": "stretch"}]}/' ../c.json > c.json
+  echo 'stty tostop; "$PROGRAM" c.json --simulator ./target > report & sleep 4; fg' > session
+  script -qc 'sh -m session' /dev/null < /dev/null > log
+  grep -q 'hung  *held the clock low' report
+  test "$(grep -c remark log)" = 1000
+  cd ..
 fi
 
 # Both logs have each plan's lines, in order.
