@@ -1,17 +1,20 @@
 // A fake of whoever is at the other end of standard error.
 import exec
 import net
+import sim
 import tasks
 
 pub port LogReader {
   receive(bytes: [u8]) -> taken(Size) | gone
   time_until_ready() -> Duration
+  time_to_write() -> Duration
 }
 
 // From `resumes_at` on, it takes up to `max_write_bytes` of each write, unless it has quit.
 pub shared type FakeReader {
   pub resumes_at: MonotonicTime = MonotonicTime.distant_past(),
   pub max_write_bytes: Size = 65536,
+  pub write_time: Duration = 0s,
   pub has_quit: Bool = false,
   pub received: List<u8> = [],
 }
@@ -26,6 +29,7 @@ pub FakeReader is LogReader {
   }
 
   fn time_until_ready(self) -> Duration { max(@resumes_at - Clock.monotonic(), 0s) }
+  fn time_to_write(self) -> Duration { @write_time }
 }
 
 // Gives every write to the reader, since the program writes to no stream but its log.
@@ -62,6 +66,7 @@ pub WritesToReader is Net {
   }
 
   fn write_some(self, _stream: net.Conn, bytes: [u8]) -> Net.write_some {
+    sim.block_core(LogReader.time_to_write())
     if LogReader.receive(bytes) is :taken(count) { :sent(count) } else { :closed }
   }
 }

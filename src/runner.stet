@@ -128,6 +128,9 @@ fn Runner.wait(edit self, limit: Duration) {
 fn Runner.write_log(edit self) {
   until = Clock.monotonic() + log_time_per_round
   loop {
+    // Sending comes first, so that remarks only pile up if the reader has no room for them.
+    @log.send(until)
+    if not @remarks.has_work() or Clock.monotonic() > until { return }
     match @remarks.take_turn(edit @log) {
       some(:caught_up(index)) => @processes.pause(index, :error, false)
       some(:complete(index)) => if @schedule.stages[index] is :done(finding) {
@@ -135,9 +138,6 @@ fn Runner.write_log(edit self) {
       }
       none => {}
     }
-
-    @log.send(until)
-    if not @remarks.has_work() or Clock.monotonic() > until { return }
   }
 }
 

@@ -397,19 +397,40 @@ test "a target whose ending is unknown stops the campaign, after its remarks"
   expect LogReader.received.ends_with("info: remark plan=0 text=\"bye\"\n")
 }
 
-// Holds up the loop for `stall`, once it has read the first line of the only target.
-fn run_with_stall(script: Script, stall: Duration) -> Finding {
-  plans = register([script])
-  var runner = Runner {
+fn runner_for(plans: [Plan]) -> Runner {
+  Runner {
     options: Options { simulator: "/bin/target", jobs: 1, slack: 0s },
     plans,
-    schedule: Schedule.new(1, jobs: 1),
+    schedule: Schedule.new(plans.size, jobs: 1),
     slots: Map(),
     processes: Children<Size>.new(max_queued_bytes: 0),
     remarks: RemarkLog.new(),
     log: LogQueue.new(),
   }
+}
 
+test "a log that always has room loses no remark, however slow each write"
+    with Net = WritesToReader {} {
+  open_standard_error()
+  LogReader.write_time = 2ms
+  plans = plans_for("")
+  var runner = runner_for(plans)
+  runner.remarks.begin(0)
+  runner.remarks.add(0, "\u{1}".repeat(1500 * 4096) + "\n")  // That's 24 MB of log.
+  while runner.remarks.has_work() {
+    start = Clock.monotonic()
+    runner.write_log()
+    expect Clock.monotonic() - start < 5ms
+  }
+
+  runner.log.flush()
+  expect LogReader.received.count(byte => byte == '\n') == 1500
+}
+
+// Holds up the loop for `stall`, once it has read the first line of the only target.
+fn run_with_stall(script: Script, stall: Duration) -> Finding {
+  plans = register([script])
+  var runner = runner_for(plans)
   runner.run_round()
   _ = tasks.sleep(stall)
   while not runner.schedule.is_done() { runner.run_round() }
