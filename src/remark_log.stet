@@ -5,10 +5,16 @@ import ./remarks { RemarkReader }
 
 const remarks_per_turn = 64
 
+// A pipe can't be paused once its target has ended, and a helper that survived may go on writing.
+// Past this size, its remarks don't wait for a turn.
+const max_unread_bytes = 1 << 20
+
 type Source { reader: RemarkReader, dropped: Int = 0 }
 
 // `sources` is keyed by the plan's index. `turns` lists the plans that may have remarks to log.
 pub type RemarkLog { sources: Map<Size, Source> = Map(), turns: Deque<Size> = Deque() }
+  // No target's remarks can use up the memory.
+  claim every _, source in @sources { source.reader.unread_size() <= max_unread_bytes }
 
 // A plan has `caught_up` when it needs more bytes, and is `complete` when all that its target wrote
 // has been logged or counted.
@@ -20,9 +26,10 @@ pub fn RemarkLog.begin(edit self, plan: Size) {
   @sources[plan] = Source { reader: RemarkReader.new() }
 }
 
-pub fn RemarkLog.add(edit self, plan: Size, bytes: [u8]) {
+pub fn RemarkLog.add(edit self, plan: Size, bytes: [u8], edit log: LogQueue) {
   edit source = @sources.get(plan) else panic("the plan has begun")
   source.reader.add(bytes)
+  while source.reader.unread_size() > max_unread_bytes { _ = source.log_some(plan, edit log) }
   @queue_turn(plan)
 }
 

@@ -13,6 +13,8 @@ spec fn RemarkReader.unread(self) -> [u8] { @buffer[@at..] }
 
 pub fn RemarkReader.new() -> RemarkReader { RemarkReader {} }
 
+pub fn RemarkReader.unread_size(self) -> Size { @buffer.size - @at }
+
 pub fn RemarkReader.add(edit self, bytes: [u8]) {
   claim @unread() == (old self).unread() + bytes
 

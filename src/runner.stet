@@ -254,7 +254,7 @@ fn Runner.handle(edit self, take event: children.Event<Size>) {
 // No more is read until these bytes are logged or dropped, which bounds the memory. So a target may
 // wait for this program, but never for the log's reader.
 fn Runner.queue_remarks(edit self, index: Size, bytes: [u8]) {
-  @remarks.add(index, bytes)
+  @remarks.add(index, bytes, edit @log)
   @processes.pause(index, :error, true)
 }
 

@@ -416,11 +416,13 @@ test "a log that always has room loses no remark, however slow each write"
   plans = plans_for("")
   var runner = runner_for(plans)
   runner.remarks.begin(0)
-  runner.remarks.add(0, "\u{1}".repeat(1500 * 4096) + "\n")  // That's 24 MB of log.
-  while runner.remarks.has_work() {
-    start = Clock.monotonic()
-    runner.write_log()
-    expect Clock.monotonic() - start < 5ms
+  for _ in 0..10 {
+    runner.queue_remarks(0, "\u{1}".repeat(150 * 4096) + "\n")  // That's 2.4 MB of log.
+    while runner.remarks.has_work() {
+      start = Clock.monotonic()
+      runner.write_log()
+      expect Clock.monotonic() - start < 5ms
+    }
   }
 
   runner.log.flush()
