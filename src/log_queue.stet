@@ -21,6 +21,7 @@ pub type LogQueue {
   unsent: Deque<List<u8>> = Deque(),
   waiting_bytes: Size = 0,
 }
+  claim @waiting_bytes == @unsent.into_list().sum(batch => batch.size)
 
 pub fn LogQueue.new() -> LogQueue {
   :ok(stream) = Exec.standard_stream(:error) else return LogQueue { stream: none }

@@ -28,8 +28,7 @@ pub fn RemarkLog.begin(edit self, plan: Size) {
 
 pub fn RemarkLog.add(edit self, plan: Size, bytes: [u8], edit log: LogQueue) {
   edit source = @sources.get(plan) else panic("the plan has begun")
-  source.reader.add(bytes)
-  while source.reader.unread_size() > max_unread_bytes { _ = source.log_some(plan, edit log) }
+  source.add(plan, bytes, edit log)
   @queue_turn(plan)
 }
 
@@ -66,8 +65,24 @@ pub fn RemarkLog.take_turn(edit self, edit log: LogQueue) -> Progress? {
   :complete(plan)
 }
 
+fn Source.add(edit self, plan: Size, bytes: [u8], edit log: LogQueue) {
+  claim @reader.unread_size() <= max_unread_bytes
+
+  @reader.add(bytes)
+  while @reader.unread_size() > max_unread_bytes { _ = @log_some(plan, edit log) }
+}
+
 // Returns true if it ran out of remarks.
 fn Source.log_some(edit self, plan: Size, edit log: LogQueue) -> Bool {
+  // Each remark that's taken goes to the log once, under this plan, and is counted if it's dropped.
+  claim before LogQueue.add_remark(_, logged_plan, remark) {
+    logged_plan == plan and last RemarkReader.next returned some(taken) and taken == remark
+  }
+
+  claim LogQueue.add_remark.calls.size
+    == RemarkReader.next.calls.count(call => call.result is some(some(_)))
+  claim @dropped == old @dropped + LogQueue.add_remark.calls.count(call => call.result == false)
+
   for _ in 0..remarks_per_turn {
     remark = @reader.next() else return true
     if not log.add_remark(plan, remark) { @dropped += 1 }

@@ -105,6 +105,8 @@ fn Runner.abandon(edit self) {
 
 // A round starts at most one target, so that a long run of starts can't delay a kill.
 fn Runner.run_round(edit self) {
+  claim never uses LogQueue.flush
+
   if @startable() is some(index) { @launch(index) }
   @wait(@time_to_wait())
   while @processes.next() is some(event) { @handle(event) }
@@ -125,7 +127,14 @@ fn Runner.wait(edit self, limit: Duration) {
   })
 }
 
+spec fn Runner.has_same_targets(self, other: Runner) -> Bool {
+  identical(@slots, other.slots) and identical(@schedule, other.schedule)
+}
+
 fn Runner.write_log(edit self) {
+  // Whatever becomes of the log, nothing changes in what's known of any target.
+  claim @has_same_targets(old self)
+
   until = Clock.monotonic() + log_time_per_round
   loop {
     // Sending comes first, so that remarks only pile up if the reader has no room for them.
@@ -236,6 +245,9 @@ fn Runner.handle(edit self, take event: children.Event<Size>) {
   claim every index, _ in old @slots {
     @slots.has(index) or (old event is :exited(ended, _) and ended == index)
   }
+
+  // A remark is never a trace line, and moves no deadline or time limit.
+  claim if old event is :error(_, _) { @has_same_targets(old self) }
 
   match take event {
     :output(index, bytes) => {
