@@ -14,7 +14,7 @@ type Source { reader: RemarkReader, dropped: Int = 0 }
 // `sources` is keyed by the plan's index. `turns` lists the plans that may have remarks to log.
 pub type RemarkLog { sources: Map<Size, Source> = Map(), turns: Deque<Size> = Deque() }
   // No target's remarks can use up the memory.
-  claim every _, source in @sources { source.reader.unread_size() <= max_unread_bytes }
+  claim every _, source in @sources { source.reader.unread_size() <= 1024 * 1024 }
 
 // A plan has `caught_up` when it needs more bytes, and is `complete` when all that its target wrote
 // has been logged or counted.

@@ -1,6 +1,6 @@
 // Splits what one target writes on its standard error into remarks: its lines, or pieces of them.
 
-pub const max_remark_bytes = 4096
+const max_remark_bytes = 4096
 
 pub type RemarkReader {
   buffer: List<u8> = [],
@@ -38,7 +38,7 @@ pub fn RemarkReader.next(edit self) -> List<u8>? {
   }
 
   claim if result is some(remark) {
-    remark.size <= max_remark_bytes and not remark.has('\n') and @unread().size < unread.size
+    remark.size <= 4096 and not remark.has('\n') and @unread().size < unread.size
   }
 
   // Only an unfinished line of about a remark's size is held back, and only until the end.

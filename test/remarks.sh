@@ -45,3 +45,15 @@ info: classified plan=6 class="hung"
 info: remark plan=7 text="a�\x00b"
 info: classified plan=7 class="crashed"
 END
+
+# These are killed with their pipes still full of remarks.
+cat > target <<'END'
+#!/bin/sh
+seq 30000 >&2
+printf '0 SCL 0\n9999999 SDA 1\n'
+sleep 60
+END
+code=0
+"$PROGRAM" c.json --simulator ./target --jobs 8 > report 2> log || code=$?
+test "$code" = 1
+test "$(grep -c remark log) $(grep -c 'class="hung"' log)" = '240000 8'
