@@ -1,6 +1,7 @@
 # Notes
 ## Open questions
-- **Should a target share this program's standard error?** It does. So a healthy one that writes there may crash if that's a closed pipe, a full disk or a terminal with `stty tostop`, and may be hung if nobody is reading it. The alternative is to pipe each target's remarks into the log.
+- **Should the report wait for the log's reader?** It does, so that it comes last in a pager and no remark is lost at the exit. If the log is never read, every plan is still run and classified, but the report never comes. The alternative is to print it first whenever the log goes somewhere else, which needs the right to look at /dev/stdout and /dev/stderr.
+- **Does a terminal that this program may not open need to be covered too?** That happens after `su`. Writes to it can't be kept from blocking, so while it's paused, as by Ctrl-S, the whole program counts as suspended. `2>&1 | cat` avoids that. The alternative is to hold the log back there until the campaign ends.
 
 ## Rules that must always hold
 1. Every plan in my campaign is run, and is in the report once, in exactly one class.
@@ -10,13 +11,16 @@
 5. No two plans share a seed, and the same campaign always gives the same seeds.
 6. No more targets run at once than I asked for.
 7. A plan is never called recovered unless its target ended well and left the bus idle.
+8. Whether the log is read quickly, slowly or not at all, and whether or not it can be written, every plan gets the same class.
+9. A target that writes remarks without end can't delay a kill or use up the memory.
+10. Every remark is logged under its own plan, or counted as dropped, so long as the log can be written.
 
 ## Other rules
 - README.md defines how the simulator is called, what it prints and the campaign file. A simulator that differs needs a wrapper script.
 - A hold that's too long by either clock, the trace's or the real one, is hung. A simulator may jump ahead in its own time, and a stuck one prints nothing.
 - Every campaign states a time limit, so that a target that never ends gets a class too.
 - A rejected line is still "the previous line", for its timestamp alone. After 100, 50, 60, only the 50 is rejected.
-- Time in which this program is suspended or overloaded counts against a target that's still at fault when the program catches up. So a healthy target may be hung if it had over 64 KB to print meanwhile. And a hold that's too long only in real time is missed if it ends meanwhile.
+- Time in which this program is suspended or overloaded counts against a target that's still at fault when the program catches up. So a healthy target may be hung if it had over 64 KB of trace or of remarks to print meanwhile. And a hold that's too long only in real time is missed if it ends meanwhile.
 - A target that's slow to die is hung if the clock is low and it isn't gone by the deadline, as when it exits with a gigabyte to free. `--slack` avoids that.
 - A hold counts from its `SCL 0`, even at a wild timestamp. So after `9000000 SCL 0; 10 SDA 1; 20 SDA 0; 5000 SCL 1` a target is corrupted, and not hung.
 - A hold of exactly the deadline is in time. A second `SCL 0` doesn't restart it. If the trace went back in time during a hold, the hold counts from the earliest timestamp of its accepted `SCL 0` lines.
@@ -24,8 +28,12 @@
 - A deadline of over 2^60 microseconds counts as that.
 - A corrupted target isn't killed, since it may yet hold the clock and be hung.
 - A kill is SIGKILL, with no warning. When a target's main process ends, whatever it started is killed too, even outside its group. But if a target's parent, the `stet-exec` process, is itself killed, the target has crashed and what it started lives on.
-- A blank line, or one of over 4,096 bytes with its line ending, isn't a trace line. A last line needs no line ending. The simulator's standard error is passed through.
-- A simulator that can't be started stops the campaign, with exit code 2 and no report, since that says nothing about a plan. But if the system is out of processes or descriptors, the plan waits for a running target to end.
-- Stopping this program, by any signal, kills the targets and gives no report. The log has the classes so far, as far as its reader had room for them.
-- While standard error is full, the running targets are still watched and killed, but no more are started, and the report waits. If the system can't open it for writes that don't block, the whole program waits, as if it were suspended.
+- A blank line, or one of over 4,096 bytes with its line ending, isn't a trace line. A last line needs no line ending.
+- A remark ends at LF or CR LF, and a blank line is one too. Each piece of a long line counts as a remark, and none ends inside a character. Bytes that aren't UTF-8 become U+FFFD.
+- A target that writes remarks faster than this program can handle them waits for the program, which takes the targets in turns. Its time keeps running meanwhile.
+- The log's 16 MB are 2^24 bytes of its lines as they're written. Once less is waiting, remarks are logged again, so a plan may lose some from its middle.
+- A timeout is logged when it's found, so a plan's last remarks may come after it.
+- A simulator that can't be started stops the campaign, with exit code 2 and no report, since that says nothing about a plan. The running targets are killed, and their remarks are logged, but they get no class. But if the system is out of processes or descriptors, the plan waits for a running target to end.
+- Stopping this program, by any signal, kills the targets and gives no report. The log has the remarks and classes so far, as far as its reader had room for them.
+- With `stty tostop`, a campaign in the background holds its log back, as if nobody were reading it. It's only suspended once no target is running.
 - An unknown name in the campaign file is an error. A campaign with no plans gives an empty report and exit code 0.

@@ -7,7 +7,8 @@ low past its deadline, and reports each plan as recovered, corrupted, hung or cr
     stet build
     tmp/main examples/campaign.json --simulator examples/target.sh --jobs 8 --slack 200ms
 
-The report goes to standard output. Each launch, timeout and class is logged on standard error.
+The report goes to standard output. Each launch, remark, timeout and class is logged on standard
+error.
 
     plan  fault       duration_us  seed                  class      reason
     0     stretch     400          13679457532755275413  recovered  left the bus idle
@@ -41,6 +42,17 @@ output it prints only trace lines, and **has to flush each one**. A timestamp is
 
 Both lines start out released. A line that's earlier than the previous trace line is rejected, and
 doesn't change them.
+
+Each line that it writes on standard error is a *remark*, which is never part of the trace. A plan's
+remarks are logged in order, between its launch and its class. A line of over 4,096 bytes is logged
+in pieces.
+
+    info: remark plan=3 text="sim: starting stuck_high"
+
+Those writes succeed, and never wait for whoever reads the log. Once 16 MB of log is waiting,
+further remarks are dropped, and a plan that lost any logs `warn: remarks dropped plan=N count=K`
+before its class. No other line is dropped to make room. The report comes once the log has been
+written. A log that can't be written at all is lost, and the campaign goes on.
 
 ## The classes
 The first row that fits decides.
@@ -79,10 +91,20 @@ Proved, of the campaign and the loop that runs it:
 - A target is only started for a plan that's still waiting, and while fewer slots are taken than the
   loop was given. A slot is only freed when its target is reported to have ended.
 - Each time that the loop checks the time, it asks for a kill of every target that's due one, and of
-  no other.
+  no other. Targets are only stopped otherwise in a campaign that ends with no report.
 - If the loop finishes, every plan has exactly one finding.
 - The class that's recorded for a plan comes from the table above, and from the exit status that was
   reported for its target.
+
+Proved, of remarks and the log:
+- No target is given any of this program's own streams.
+- Neither taking in a target's remarks nor writing the log changes any target's trace, deadline,
+  time limit or finding. That the time they take changes no class is only tested.
+- Splitting leaves out nothing but line endings, repeats nothing, and gives no remark of over 4,096
+  bytes.
+- Each remark that's split off is offered to the log once, and counted if it's dropped. It's dropped
+  just when 16 MB is waiting.
+- At most 1 MB of a plan's remarks is left waiting to be split.
 
 Checked at run time: that a plan is running when its output or its end arrives, and that it finishes
 at most once. The program panics otherwise.
@@ -91,9 +113,11 @@ Only tested:
 - Reading the campaign's JSON, and splitting a target's output into lines, parsing them and passing
   each to those rules, which then judge that same target.
 - That `--jobs`, `--slack` and their defaults reach the loop, and that a target gets its plan's
-  arguments and this program's standard error.
-- That the loop finishes, checks the time promptly beside busy targets or a stalled log, and
-  reads what a target has printed before it blames it in real time.
+  arguments.
+- That remarks are cut at the right places, and reach the log under their own plan, in order and
+  before its class, with the count of any that were dropped.
+- That the loop finishes, checks the time promptly beside busy targets, floods of remarks or a
+  stalled log, and reads what a target has printed before it blames it in real time.
 - That a kill ends the whole group, and that an end is only reported once all of it is gone. That's
   the work of Stet's library, which gives up after 10 s on a process that can't be killed.
 - The reasons and their line numbers, the report, the log and the exit code.
