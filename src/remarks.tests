@@ -11,6 +11,7 @@ fn remarks_in(chunks: [[u8]]) -> List<Text> {
 }
 
 expect remarks_in([]) == []
+expect remarks_in(["\u{feff}"]) == ["\u{feff}"]
 expect remarks_in(["one\n\ntw", "o\r", "\nlast"]) == ["one", "", "two", "last"]
 expect remarks_in(["10%\r20%\r"]) == ["10%\r20%\r"]
 
@@ -25,6 +26,13 @@ test "a line of 4,096 bytes is one remark, and a longer one is in pieces" {
 test "a piece doesn't end inside a character" {
   start = "x".repeat(each(4093..=4095))
   expect remarks_in(["{start}😀!\n"]) == [start, "😀!"]
+}
+
+// `Str.lines` would drop a byte-order mark, which is part of what the target wrote.
+fn lines_of(written: Str) -> List<Text> {
+  var lines = written.replace("\r\n", "\n").split('\n').map(line => copy line)
+  if lines.last() == "" { _ = lines.pop() }
+  lines
 }
 
 // Fills each piece a character at a time.
@@ -42,5 +50,5 @@ type ChunkSize = Int where 1 <= it <= 10_000
 
 test "the remarks are the same however the bytes arrive" (written: Text, chunk_size: ChunkSize) {
   expect remarks_in(written.bytes.chunks(chunk_size).list())
-    == written.lines().flat_map(line => pieces_of(line))
+    == lines_of(written).flat_map(line => pieces_of(line))
 }
