@@ -1,7 +1,6 @@
 # Notes
 ## Open questions
-- **Should the report wait for the log's reader?** It does, so that it comes last in a pager and no remark is lost at the exit. If the log is never read, every plan is still run and classified, but the report never comes. The alternative is to print it first whenever the log goes somewhere else, which needs the right to look at /dev/stdout and /dev/stderr.
-- **Does a terminal that this program may not open need to be covered too?** That happens after `su`. Writes to it can't be kept from blocking, so while it's paused, as by Ctrl-S, the whole program counts as suspended. `2>&1 | cat` avoids that. The alternative is to hold the log back there until the campaign ends.
+- **Does the limit of 1000000 plans cover a campaign that writes them all out?** The ticket gives it for any campaign, but also says that one with no new field is unchanged. It's refused, so that a sweep and its written-out form always behave alike.
 
 ## Rules that must always hold
 1. Every plan in my campaign is run, and is in the report once, in exactly one class.
@@ -14,6 +13,9 @@
 8. Whether the log is read quickly, slowly or not at all, and whether or not it can be written, every plan gets the same class.
 9. A target that writes remarks without end can't delay a kill or use up the memory.
 10. Every remark is logged under its own plan, or counted as dropped, so long as the log can be written.
+11. A sweep or a repeat runs exactly the plans that I'd get by writing them out, with the same numbers, seeds and limits.
+12. What I expect never changes a plan's class or when it's killed, and the exit code is 0 only if every plan is in a class that I expected.
+13. The summary counts every plan once, in its own class, and lists every unexpected plan.
 
 ## Other rules
 - README.md defines how the simulator is called, what it prints and the campaign file. A simulator that differs needs a wrapper script.
@@ -32,8 +34,14 @@
 - A remark ends at LF or CR LF, and a blank line is one too. Each piece of a long line counts as a remark, and none ends inside a character. Bytes that aren't UTF-8 become U+FFFD.
 - A target that writes remarks faster than this program can handle them waits for the program, which takes the targets in turns. Its time keeps running meanwhile.
 - The log's 16 MB are 2^24 bytes of its lines as they're written. Once less is waiting, remarks are logged again, so a plan may lose some from its middle.
+- The report waits for the log's reader, so that it comes last in a pager and no remark is lost at the exit. If the log is never read, every plan is still run and classified, but the report never comes.
+- While the log goes to a paused terminal that this program may not open, as after `su`, the whole program counts as suspended.
 - A timeout is logged when it's found, so a plan's last remarks may come after it.
 - A simulator that can't be started stops the campaign, with exit code 2 and no report, since that says nothing about a plan. The running targets are killed, and their remarks are logged, but they get no class. But if the system is out of processes or descriptors, the plan waits for a running target to end.
 - Stopping this program, by any signal, kills the targets and gives no report. The log has the remarks and classes so far, as far as its reader had room for them.
 - With `stty tostop`, a campaign in the background holds its log back, as if nobody were reading it. It's only suspended once no target is running.
 - An unknown name in the campaign file is an error. A campaign with no plans gives an empty report and exit code 0.
+- A message about the campaign file gives its first mistake, and names the entry by its position, as in `plans[1].repeat`, even if it has a `name`.
+- In an entry, `null` is the same as leaving the field out, except for `fault` and `repeat`, where it's refused.
+- Names that differ only in case are different names.
+- Three expected classes are shown as `(expected recovered or corrupted or hung)`.
