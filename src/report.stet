@@ -24,5 +24,6 @@ fn row(plan: Plan, finding: Finding) -> List<Text> {
 
 fn totals(found: [Finding]) -> Text {
   counts = Class.all.map(class => "{found.count(finding => finding.class() == class)} {class.name}")
-  "{found.size.with_noun("plan", "plans")}: {counts.join(", ")}"
+  noun = if found.size == 1 { "plan" } else { "plans" }
+  "{found.size} {noun}: {counts.join(", ")}"
 }
