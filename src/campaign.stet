@@ -6,8 +6,11 @@ pub type Fault = stretch | stuck_low | stuck_high
 
 type Positive = Int where it >= 1
 
+const max_plans = 1_000_000
+
 pub data Plan {
   index: Size,
+  entry: Size,  // The position of the entry that it comes from.
   fault: Fault,
   duration_us: Int?,  // How long the fault lasts. None means that it never ends.
   seed: u64,
@@ -24,7 +27,40 @@ data CampaignFile is Json {
   plans: List<PlanEntry>,
 }
 
-data PlanEntry is Json { fault: Fault, duration_us: Positive?, deadline_us: Positive? }
+data PlanEntry is Json {
+  fault: Fault,
+  duration_us: Positive?,
+  sweep_us: Sweep?,
+  repeat: Positive = 1,
+  deadline_us: Positive?,
+} where duration_us is none or sweep_us is none, "can't have both sweep_us and duration_us"
+
+data Sweep is Json { from: Positive, to: Positive, step: Positive }
+  where from <= to, "from can't be above to"
+
+fn PlanEntry.duration_count(self) -> Positive {
+  // A sweep stops at its last step that doesn't pass `to`.
+  claim if @sweep_us is some(sweep) {
+    sweep.from + (result - 1) * sweep.step <= sweep.to < sweep.from + result * sweep.step
+  } else {
+    result == 1
+  }
+
+  sweep = @sweep_us else return 1
+  (sweep.to - sweep.from) / sweep.step + 1
+}
+
+// The duration of the entry's own plan number `offset`, counting from 0.
+fn PlanEntry.duration_at(self, offset: Size) -> Int? {
+  sweep = @sweep_us else return @duration_us
+  sweep.from + offset / @repeat * sweep.step
+}
+
+pub data TooManyPlans {}
+
+TooManyPlans is Shown {
+  fn text(self) -> LogLine { "\"plans\": can't stand for over {max_plans} plans" }
+}
 
 // An unknown name is refused, since a misspelled `duration_us` would make a fault last forever.
 pub fn parse(source: [u8]) -> List<Plan> {
@@ -36,33 +72,67 @@ pub fn parse(source: [u8]) -> List<Plan> {
     }
   }
 
-  plans_in(json.decode_strict<CampaignFile>(source))
+  file = json.decode_strict<CampaignFile>(source)
+  if has_too_many_plans(file.plans) { fail TooManyPlans {} }
+  plans_in(file)
+}
+
+spec fn plan_count(entries: [PlanEntry]) -> Int {
+  entries.sum(entry => entry.duration_count() * entry.repeat)
+}
+
+fn has_too_many_plans(entries: [PlanEntry]) -> Bool {
+  claim result == (plan_count(entries) > 1_000_000)
+
+  var room = max_plans
+  for entry in entries {
+    count = entry.duration_count().checked_mul(entry.repeat) else return true
+    if count > room { return true }
+    room -= count
+  }
+
+  false
+}
+
+// Whether the plan is the one that its number calls for: by entry, then by rising duration, then by
+// repeat.
+spec fn Plan.is_written_out_from(self, file: CampaignFile) -> Bool {
+  entry = file.plans.get(@entry) else return false
+  offset = @index - plan_count(file.plans[..@entry])
+  0 <= offset < entry.duration_count() * entry.repeat
+    and @fault == entry.fault
+    and (if entry.sweep_us is some(sweep) {
+      @duration_us is some(micros) and micros == sweep.from + offset / entry.repeat * sweep.step
+    } else {
+      @duration_us == entry.duration_us
+    })
+    and @deadline == (entry.deadline_us else file.deadline_us) * 1us
+    and @time_limit == file.time_limit_ms * 1ms
 }
 
 fn plans_in(file: CampaignFile) -> List<Plan> {
-  claim result.size == file.plans.size
+  claim result.size == plan_count(file.plans)
   claim every index, plan in result {
     plan.index == index and plan.seed == seeds.for_plan(file.seed, index)
   }
 
-  // Each plan has its own entry's fault, and the limits that the file asks for.
-  claim every index, entry in file.plans {
-    result[index].fault == entry.fault
-      and result[index].duration_us == entry.duration_us
-      and result[index].deadline == (entry.deadline_us else file.deadline_us) * 1us
-      and result[index].time_limit == file.time_limit_ms * 1ms
-  }
+  // Each plan has its own entry's fault and duration, and the limits that the file asks for.
+  claim every plan in result { plan.is_written_out_from(file) }
 
   var plans = List<Plan>()
-  for index, entry in file.plans {
-    plans.push(Plan {
-      index,
-      fault: entry.fault,
-      duration_us: entry.duration_us,
-      seed: seeds.for_plan(file.seed, index),
-      deadline: (entry.deadline_us else file.deadline_us) * 1us,
-      time_limit: Duration.from_ms(file.time_limit_ms),
-    })
+  for position, entry in file.plans {
+    for offset in 0..entry.duration_count() * entry.repeat {
+      index = plans.size
+      plans.push(Plan {
+        index,
+        entry: position,
+        fault: entry.fault,
+        duration_us: entry.duration_at(offset),
+        seed: seeds.for_plan(file.seed, index),
+        deadline: (entry.deadline_us else file.deadline_us) * 1us,
+        time_limit: Duration.from_ms(file.time_limit_ms),
+      })
+    }
   }
 
   plans

@@ -7,6 +7,7 @@ test "a plan gets its own seed, and the campaign's deadline unless it has one" {
   [first, second] = parse(with_plans(entries)) else panic("there are two plans")
   expect first == Plan {
     index: 0,
+    entry: 0,
     fault: :stretch,
     duration_us: 40,
     seed: 6_457_827_717_110_365_317,
@@ -16,6 +17,7 @@ test "a plan gets its own seed, and the campaign's deadline unless it has one" {
 
   expect second == Plan {
     index: 1,
+    entry: 1,
     fault: :stuck_low,
     duration_us: none,
     seed: 3_203_168_211_198_807_973,
@@ -45,4 +47,106 @@ test "the largest numbers are accepted" {
     + `"time_limit_ms": 9223372036854775807, "plans": [{"fault": "stuck_high"}]}`
   plan = parse(source)[0]
   expect plan.deadline > 1_000_000h and plan.time_limit > 1_000_000h
+}
+
+fn sweep(from: Int, to: Int, step: Int, repeat: Int = 1) -> Text {
+  `{"fault": "stretch", "sweep_us": {`
+    + "\"from\": {from}, \"to\": {to}, \"step\": {step}"
+    + "}, \"repeat\": {repeat}}"
+}
+
+fn durations(entries: Str) -> Text {
+  parse(with_plans(entries)).map(plan => plan.duration_text()).join(" ")
+}
+
+test "a sweep may reach its end, but never passes it" {
+  most = Int.max_value()
+  expect durations(sweep(100, 1100, 300)) == "100 400 700 1000"
+  expect durations(sweep(100, 1000, 300)) == "100 400 700 1000"
+  expect durations(sweep(100, 999, 300)) == "100 400 700"
+  expect durations(sweep(900, 900, 50)) == "900"
+  expect durations(sweep(1, most, most)) == "1"
+  expect durations(sweep(1, most, most - 1)) == "1 {most}"
+  expect durations(sweep(most - 3, most, 2)) == "{most - 3} {most - 1}"
+}
+
+test "plans are in order of entry, then duration, then repeat" {
+  expect durations(sweep(7, 8, 1, repeat: 2) + `, {"fault": "stretch", "repeat": 3}`)
+    == "7 7 8 8 forever forever forever"
+}
+
+type Few = Int where 1 <= it <= 5
+type Lasts = endless | fixed(Few) | swept(from: Few, span: Few, step: Few)
+data Draft { fault: Fault, lasts: Lasts, repeat: Few?, deadline_us: Few? }
+
+test "sweeps and repeats give the plans that I'd get by writing them out" (drafts: List<Draft>) {
+  var short = List<Text>(), long = List<Text>(), positions = List<Int>()
+  for position, draft in drafts {
+    common = json.object().put("fault", draft.fault.name).put("deadline_us", draft.deadline_us)
+    var entry = copy common, lengths = List<Int?>()
+    match draft.lasts {
+      :endless => lengths.push(none)
+      :fixed(micros) => {
+        entry = entry.put("duration_us", micros)
+        lengths.push(micros)
+      }
+      :swept(from, span, step) => {
+        to = from + span - 1
+        entry = entry.put("sweep_us", Sweep { from, to, step })
+        for micros in from..=to {
+          if (micros - from) % step == 0 { lengths.push(micros) }
+        }
+      }
+    }
+
+    if draft.repeat is some(repeat) { entry = entry.put("repeat", repeat) }
+    short.push(entry.finish())
+    for length in lengths {
+      for _ in 0..(draft.repeat else 1) {
+        long.push(common.put("duration_us", length).finish())
+        positions.push(position)
+      }
+    }
+  }
+
+  expect parse(with_plans(short.join(",")))
+    == parse(with_plans(long.join(","))).map(plan => Plan { ..plan, entry: positions[plan.index] })
+}
+
+// Returns the message for a campaign that has a good entry, and then these.
+fn refusal(entries: Str) -> Text {
+  _ = parse(with_plans(`{"fault": "stretch"}, ` + entries)) catch e { return "{e}" }
+  "accepted"
+}
+
+test "a wrong sweep or repeat is refused, by its entry and its field" {
+  (entry, message) = each(
+    (sweep(0, 5, 1), `"plans[1].sweep_us.from": must be at least 1`),
+    (sweep(1, 0, 1), `"plans[1].sweep_us.to": must be at least 1`),
+    (sweep(1, 5, 0), `"plans[1].sweep_us.step": must be at least 1`),
+    (sweep(6, 5, 1), `"plans[1].sweep_us": from can't be above to`),
+    (sweep(1, 5, 1, repeat: 0), `"plans[1].repeat": must be at least 1`),
+    (sweep(1, 5, 1).replace(`"from": 1,`, ""), `"plans[1].sweep_us.from": is needed`),
+    (sweep(1, 5, 1).replace(`"to": 5,`, ""), `"plans[1].sweep_us.to": is needed`),
+    (sweep(1, 5, 1).replace(`, "step": 1`, ""), `"plans[1].sweep_us.step": is needed`),
+    (
+      sweep(1, 5, 1).replace("repeat", "duration_us"),
+      `"plans[1]": can't have both sweep_us and duration_us`,
+    ),
+  )
+  expect refusal(entry) == message
+}
+
+test "a campaign may stand for 1000000 plans, and no more" {
+  most = Int.max_value()
+  expect not has_too_many_plans([json.decode<PlanEntry>(sweep(1, 1000, 1, repeat: 1000))])
+  entries = each(
+    sweep(1, 1000, 1, repeat: 1000),
+    sweep(1, 500_000, 1) + `, {"fault": "stretch", "repeat": 500000}`,
+    sweep(1, 1, 1, repeat: most),
+    sweep(1, most, 1),
+    sweep(1, 1 << 32, 1, repeat: 1 << 32),
+    sweep(1, most, 1, repeat: most),
+  )
+  expect refusal(entries) == `"plans": can't stand for over 1000000 plans`
 }
