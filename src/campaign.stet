@@ -1,10 +1,11 @@
 // The campaign file, and the plans that it stands for.
 import json { Json }
+import ./findings { Class, Finding }
 import ./seeds
 
 pub type Fault = stretch | stuck_low | stuck_high
 
-type Positive = Int where it >= 1
+pub type Positive = Int where it >= 1
 
 const max_plans = 1_000_000
 
@@ -20,6 +21,29 @@ pub data Plan {
 
 pub fn Plan.duration_text(self) -> Text { @duration_us.map(micros => "{micros}") else "forever" }
 
+// What's expected of a plan is kept in its entry, which the code that runs the plans isn't given.
+pub type Campaign { pub readonly entries: List<PlanEntry>, pub readonly plans: List<Plan> }
+  claim every index, plan in @plans { plan.index == index and plan.entry < @entries.size }
+
+pub fn Campaign.is_unexpected(self, plan: Plan, finding: Finding) -> Bool {
+  claim result == match @entries[plan.entry].expected {
+    some(classes) => every class in classes { class != finding.class() }
+    none => finding.class() is not :recovered
+  }
+
+  classes = @entries[plan.entry].expected else return finding.class() is not :recovered
+  not classes.has(finding.class())
+}
+
+// `found` has a finding for each plan, in order.
+pub fn Campaign.unexpected_plans(self, found: [Finding]) -> List<Plan> {
+  require found.size == @plans.size
+
+  claim every plan in @plans { result.has(plan) == @is_unexpected(plan, found[plan.index]) }
+
+  @plans.filter(plan => @is_unexpected(plan, found[plan.index]))
+}
+
 data CampaignFile is Json {
   seed: u64,
   deadline_us: Positive,
@@ -27,15 +51,22 @@ data CampaignFile is Json {
   plans: List<PlanEntry>,
 }
 
-data PlanEntry is Json {
+pub data PlanEntry {
   fault: Fault,
   duration_us: Positive?,
   sweep_us: Sweep?,
   repeat: Positive = 1,
   deadline_us: Positive?,
+  expected: Classes?,
 } where duration_us is none or sweep_us is none, "can't have both sweep_us and duration_us"
 
-data Sweep is Json { from: Positive, to: Positive, step: Positive }
+PlanEntry is Json { expected as "expect" }
+
+pub type Classes = List<Class>
+  where not it.is_empty() and Class.all.all(class => it.count(listed => listed == class) <= 1),
+    "must list one or more different classes"
+
+pub data Sweep is Json { from: Positive, to: Positive, step: Positive }
   where from <= to, "from can't be above to"
 
 fn PlanEntry.duration_count(self) -> Positive {
@@ -63,18 +94,19 @@ TooManyPlans is Shown {
 }
 
 // An unknown name is refused, since a misspelled `duration_us` would make a fault last forever.
-pub fn parse(source: [u8]) -> List<Plan> {
+pub fn parse(source: [u8]) -> Campaign {
   // No plan is lost or changed after `plans_in` has made it.
-  claim if succeeds { plans_in returned result }
+  claim if succeeds { plans_in returned result.plans }
   claim if succeeds {
-    every later in 0..result.size {
-      every earlier in 0..later { result[earlier].seed != result[later].seed }
+    every later in 0..result.plans.size {
+      every earlier in 0..later { result.plans[earlier].seed != result.plans[later].seed }
     }
   }
 
   file = json.decode_strict<CampaignFile>(source)
   if has_too_many_plans(file.plans) { fail TooManyPlans {} }
-  plans_in(file)
+  plans = plans_in(file)
+  Campaign { entries: file.plans, plans }
 }
 
 spec fn plan_count(entries: [PlanEntry]) -> Int {

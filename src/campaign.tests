@@ -4,7 +4,7 @@ fn with_plans(plans: Str) -> Text {
 
 test "a plan gets its own seed, and the campaign's deadline unless it has one" {
   entries = `{"fault": "stretch", "duration_us": 40}, {"fault": "stuck_low", "deadline_us": 9}`
-  [first, second] = parse(with_plans(entries)) else panic("there are two plans")
+  [first, second] = parse(with_plans(entries)).plans else panic("there are two plans")
   expect first == Plan {
     index: 0,
     entry: 0,
@@ -45,7 +45,7 @@ test "a campaign has to give its seed, its deadline and its time limit" {
 test "the largest numbers are accepted" {
   source = `{"seed": 18446744073709551615, "deadline_us": 9223372036854775807, `
     + `"time_limit_ms": 9223372036854775807, "plans": [{"fault": "stuck_high"}]}`
-  plan = parse(source)[0]
+  plan = parse(source).plans[0]
   expect plan.deadline > 1_000_000h and plan.time_limit > 1_000_000h
 }
 
@@ -56,7 +56,7 @@ fn sweep(from: Int, to: Int, step: Int, repeat: Int = 1) -> Text {
 }
 
 fn durations(entries: Str) -> Text {
-  parse(with_plans(entries)).map(plan => plan.duration_text()).join(" ")
+  parse(with_plans(entries)).plans.map(plan => plan.duration_text()).join(" ")
 }
 
 test "a sweep may reach its end, but never passes it" {
@@ -109,8 +109,9 @@ test "sweeps and repeats give the plans that I'd get by writing them out" (draft
     }
   }
 
-  expect parse(with_plans(short.join(",")))
-    == parse(with_plans(long.join(","))).map(plan => Plan { ..plan, entry: positions[plan.index] })
+  written_out = parse(with_plans(long.join(","))).plans
+  expect parse(with_plans(short.join(","))).plans
+    == written_out.map(plan => Plan { ..plan, entry: positions[plan.index] })
 }
 
 // Returns the message for a campaign that has a good entry, and then these.
@@ -149,4 +150,14 @@ test "a campaign may stand for 1000000 plans, and no more" {
     sweep(1, most, 1, repeat: most),
   )
   expect refusal(entries) == `"plans": can't stand for over 1000000 plans`
+}
+
+test "a wrong expectation is refused" {
+  (classes, message) = each(
+    (`[]`, `"plans[1].expect": must list one or more different classes`),
+    (`["hung", "crashed", "hung"]`, `"plans[1].expect": must list one or more different classes`),
+    (`["hung", "fine"]`, `"plans[1].expect[1]": must be recovered, corrupted, hung or crashed`),
+    (`"hung"`, `"plans[1].expect": must be a list`),
+  )
+  expect refusal(`{"fault": "stretch", "expect": ` + classes + "}") == message
 }

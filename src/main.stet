@@ -3,7 +3,8 @@ import cli
 import exec
 import io
 import system
-import ./campaign
+import ./campaign { Campaign }
+import ./findings { Finding }
 import ./report
 import ./runner
 import ./schedule { Jobs }
@@ -38,8 +39,8 @@ claim before Exec.spawn(_, start) {
 
 spec fn is_private(stream: exec.Stdio) -> Bool { stream is :pipe | :default | :discard }
 
-const all_recovered = 0
-const some_did_not_recover = 1
+const all_expected = 0
+const some_unexpected = 1
 const could_not_run = 2
 const report_lost = 3
 
@@ -49,12 +50,12 @@ fn main() -> u8 {
     return io.report(could_not_run, "stuckbus: {e}")
   }
 
-  plans = campaign.parse(source) catch e {
+  parsed = campaign.parse(source) catch e {
     return io.report(could_not_run, "stuckbus: {options.campaign}: {e}")
   }
 
   simulator = options.simulator.setting()
-  found = runner.run(plans, runner.Options {
+  found = runner.run(parsed.plans, runner.Options {
     simulator,
     jobs: options.jobs,
     slack: options.slack,
@@ -63,13 +64,13 @@ fn main() -> u8 {
     return io.report(could_not_run, "stuckbus: can't run {simulator} for plan {e.index}: {reason}")
   }
 
-  io.write_stdout(report.format(plans, found)) catch e {
+  io.write_stdout(report.format(parsed, found)) catch e {
     return io.report(report_lost, "stuckbus: the report was lost: {e}")
   }
 
-  if found.all(finding => finding.class() is :recovered) {
-    all_recovered
-  } else {
-    some_did_not_recover
-  }
+  exit_code(parsed, found)
+}
+
+fn exit_code(parsed: Campaign, found: [Finding]) -> u8 {
+  if parsed.unexpected_plans(found).is_empty() { all_expected } else { some_unexpected }
 }

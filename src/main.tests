@@ -206,3 +206,121 @@ test "a report that can't be written has its own exit code" {
     expect process.wait_for_exit(1m) == 3
   })
 }
+
+test "what's expected decides the exit code, and changes nothing in the log" {
+  (entry, class) = each(
+    (`{"fault": "stretch", "duration_us": 40`, "recovered"),
+    (`{"fault": "stuck_low", "duration_us": 7`, "corrupted"),
+    (`{"fault": "stretch"`, "hung"),
+    (`{"fault": "stuck_high", "duration_us": 7`, "crashed"),
+  )
+  expected = each(
+    `["recovered"]`,
+    `["hung"]`,
+    `["crashed", "corrupted"]`,
+    `["crashed", "hung", "corrupted", "recovered"]`,
+  )
+  with_plans("{short_stretch}, {entry}}", () => {
+    plain = run_command("{command} --jobs 1")
+    file = scenarios.read_file("c.json") else panic("the campaign was written")
+    scenarios.write_file("c.json", file.replace("}]", ", \"expect\": {expected}}]"))
+    result = run_command("{command} --jobs 1")
+    unexpected = if expected.contains(class) { 0 } else { 1 }
+    expect result.exit_code == unexpected
+    expect result.stderr == plain.stderr
+    expect result.stdout.lines()[4] == "{plain.stdout.lines()[4]}; {unexpected} unexpected"
+  })
+}
+
+// Each plan's target follows the script that `target` gives for it.
+fn run_campaign(
+  seed: u64,
+  deadline_us: Int,
+  entries: [Str],
+  options: Str,
+  target: fn(campaign.Plan) -> Script,
+) -> CommandResult {
+  source = "\{\"seed\": {seed}, \"deadline_us\": {deadline_us}, \"time_limit_ms\": 5000, "
+    + "\"plans\": [{entries.join(", ")}]}"
+  var result = CommandResult {}
+  scenarios.run(main, autostart: false, files: [("c.json", source)], () => {
+    for plan in campaign.parse(source).plans { Exec.register_once("/bin/target", target(plan)) }
+    result = run_command("{command} {options}")
+  })
+
+  result
+}
+
+// It crashes if the data line is stuck for over 1,000 us.
+fn plain_target(plan: campaign.Plan) -> Script {
+  match (plan.fault, plan.duration_us) {
+    (:stretch, none) => Script { steps: [:stdout("100 SCL 0\n"), :sleep(1m)] }
+    (:stretch, some(micros)) => Script { steps: [:stdout("100 SCL 0\n{100 + micros} SCL 1\n")] }
+    (_, some(micros)) if micros <= 1000 => Script {
+      steps: [:stdout("100 SDA 0\n{100 + micros} SDA 1\n")],
+    }
+    else => Script { steps: [:stdout("100 SDA 0\n")], code: 70 }
+  }
+}
+
+test "a sweep or a repeat has a row for each of its plans" {
+  entries = [
+    `{"fault": "stretch", "sweep_us": {"from": 100, "to": 1100, "step": 300}, "repeat": 2, "deadline_us": 700}`,
+    `{"fault": "stuck_low", "repeat": 2}`,
+    `{"fault": "stretch", "sweep_us": {"from": 900, "to": 900, "step": 50}}`,
+  ]
+  result = run_campaign(seed: 7, deadline_us: 25000, entries, "--slack 3s", plain_target)
+  expect result.exit_code == 1
+  expect result.stdout == """
+    plan  fault      duration_us  seed                  class      reason
+    0     stretch    100          7191089600892374487   recovered  left the bus idle
+    1     stretch    100          309689372594955804    recovered  left the bus idle
+    2     stretch    400          16616101746815609346  recovered  left the bus idle
+    3     stretch    400          10753165928301472203  recovered  left the bus idle
+    4     stretch    700          8346079845500723674   recovered  left the bus idle
+    5     stretch    700          4601199455465548305   recovered  left the bus idle
+    6     stretch    1000         8632209307422871798   hung       held the clock low past its deadline, by line 2's timestamp
+    7     stretch    1000         6051947643683389182   hung       held the clock low past its deadline, by line 2's timestamp
+    8     stuck_low  forever      2476628477891077985   crashed    exited with code 70
+    9     stuck_low  forever      7621113624420504425   crashed    exited with code 70
+    10    stretch    900          1910343844960271083   recovered  left the bus idle
+
+    11 plans: 7 recovered, 0 corrupted, 2 hung, 2 crashed
+
+    """
+}
+
+test "an unexpected plan's reason says what its entry expected, if it has `expect`" {
+  entries = [
+    `{"fault": "stretch", "duration_us": 400, "expect": ["crashed", "hung"]}`,
+    `{"fault": "stuck_low", "duration_us": 5000}`,
+    `{"fault": "stuck_low", "sweep_us": {"from": 1000, "to": 1001, "step": 1}, "expect": ["recovered"]}`,
+    `{"fault": "stretch", "duration_us": 25001, "expect": ["hung"]}`,
+  ]
+  result = run_campaign(seed: 9, deadline_us: 25000, entries, "--slack 3s", plain_target)
+  expect result.exit_code == 1
+  expect result.stdout == """
+    plan  fault      duration_us  seed                  class      reason
+    0     stretch    400          12587370737594032228  recovered  left the bus idle (expected hung or crashed)
+    1     stuck_low  5000         13847876567842155106  crashed    exited with code 70
+    2     stuck_low  1000         4894335158745139638   recovered  left the bus idle
+    3     stuck_low  1001         14477257330446655584  crashed    exited with code 70 (expected recovered)
+    4     stretch    25001        4843255778055325601   hung       held the clock low past its deadline, by line 2's timestamp
+
+    5 plans: 2 recovered, 0 corrupted, 1 hung, 2 crashed; 3 unexpected
+
+    """
+}
+
+test "a campaign of too many plans is refused before any target starts" {
+  huge = `{"fault": "stretch", "sweep_us": {"from": 1, "to": 1000000000000000, "step": 1}, `
+    + `"repeat": 1000000000000000}`
+  with_plans("{short_stretch}, {huge}", () => {
+    expect run_command(command) == CommandResult {
+      exit_code: 2,
+      stderr: "stuckbus: c.json: \"plans\": can't stand for over 1000000 plans\n",
+    }
+
+    expect Exec.calls.is_empty()
+  })
+}

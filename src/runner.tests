@@ -8,7 +8,7 @@ with Exec, Scripts = FakeExec.new(), Net = FakeStreams.new(), LogReader = FakeRe
 // The deadline is 100 ms, and the time limit is 5 s.
 fn plans_for(entries: Str) -> List<Plan> {
   header = `{"seed": 1234567, "deadline_us": 100000, "time_limit_ms": 5000, "plans": [`
-  campaign.parse(header + entries + "]}")
+  campaign.parse(header + entries + "]}").plans
 }
 
 // Makes one plan for each script.
