@@ -52,6 +52,7 @@ data CampaignFile is Json {
 }
 
 pub data PlanEntry {
+  name: Name?,
   fault: Fault,
   duration_us: Positive?,
   sweep_us: Sweep?,
@@ -61,6 +62,12 @@ pub data PlanEntry {
 } where duration_us is none or sweep_us is none, "can't have both sweep_us and duration_us"
 
 PlanEntry is Json { expected as "expect" }
+
+pub type Name = Text
+  where 1 <= it.size <= 40 and it.bytes.all(byte => name_bytes.has(byte)),
+    "must be 1 to 40 ASCII letters, digits, - or _"
+
+const name_bytes = ascii_set_where(byte => byte is 'a'..='z' | 'A'..='Z' | '0'..='9' | '-' | '_')
 
 pub type Classes = List<Class>
   where not it.is_empty() and Class.all.all(class => it.count(listed => listed == class) <= 1),
@@ -87,10 +94,16 @@ fn PlanEntry.duration_at(self, offset: Size) -> Int? {
   sweep.from + offset / @repeat * sweep.step
 }
 
-pub data TooManyPlans {}
+// A mistake that no entry shows by itself.
+pub type Mistake = too_many_plans | name_taken(entry: Size, earlier: Size)
 
-TooManyPlans is Shown {
-  fn text(self) -> LogLine { "\"plans\": can't stand for over {max_plans} plans" }
+Mistake is Shown {
+  fn text(self) -> LogLine {
+    match self {
+      :too_many_plans => "\"plans\": can't stand for over {max_plans} plans"
+      :name_taken(entry, earlier) => "\"plans[{entry}].name\": is also the name of plans[{earlier}]"
+    }
+  }
 }
 
 // An unknown name is refused, since a misspelled `duration_us` would make a fault last forever.
@@ -104,9 +117,19 @@ pub fn parse(source: [u8]) -> Campaign {
   }
 
   file = json.decode_strict<CampaignFile>(source)
-  if has_too_many_plans(file.plans) { fail TooManyPlans {} }
+  check_names(file.plans)
+  if has_too_many_plans(file.plans) { fail Mistake.too_many_plans }
   plans = plans_in(file)
   Campaign { entries: file.plans, plans }
+}
+
+fn check_names(entries: [PlanEntry]) {
+  var positions = Map<Text, Size>()
+  for position, entry in entries {
+    name = entry.name else continue
+    if positions.get(name) is some(earlier) { fail Mistake.name_taken(position, earlier) }
+    positions[name] = position
+  }
 }
 
 spec fn plan_count(entries: [PlanEntry]) -> Int {

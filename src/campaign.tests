@@ -161,3 +161,19 @@ test "a wrong expectation is refused" {
   )
   expect refusal(`{"fault": "stretch", "expect": ` + classes + "}") == message
 }
+
+fn named(name: Str) -> Text {
+  json.object().put("name", name).put("fault", "stretch").finish()
+}
+
+test "a name has 1 to 40 ASCII letters, digits, - or _" {
+  expect refusal(named(each("a", "azAZ09-_", "x".repeat(40)))) == "accepted"
+  expect refusal(named(each("", "x".repeat(41), "#0", "a b", "a,b", "a.b", "é", "a\n")))
+    == `"plans[1].name": must be 1 to 40 ASCII letters, digits, - or _`
+}
+
+test "no two entries have the same name" {
+  entries = [named("clock"), named("Clock"), `{"fault": "stretch"}`].join(",")
+  expect refusal(entries) == "accepted"
+  expect refusal("{entries}, {named("clock")}") == `"plans[4].name": is also the name of plans[1]`
+}
