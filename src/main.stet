@@ -1,4 +1,4 @@
-// stuckbus CAMPAIGN --simulator PROGRAM [--jobs N] [--slack DURATION]
+// stuckbus CAMPAIGN --simulator PROGRAM [--jobs N] [--slack DURATION] [--summary]
 import cli
 import exec
 import io
@@ -16,6 +16,7 @@ data Options {
   simulator: cli.Setting,  // the target simulator, which is given FAULT DURATION_US SEED
   jobs: Jobs = 4,          // how many targets to run at once
   slack: Slack = 0s,       // extra real time for a slow simulator to release the clock
+  summary: Bool,           // report ranges of durations, and list only the unexpected plans
 }
 
 Options is cli.Cli {
@@ -64,7 +65,13 @@ fn main() -> u8 {
     return io.report(could_not_run, "stuckbus: can't run {simulator} for plan {e.index}: {reason}")
   }
 
-  io.write_stdout(report.format(parsed, found)) catch e {
+  text = if options.summary {
+    report.format_summary(parsed, found)
+  } else {
+    report.format(parsed, found)
+  }
+
+  io.write_stdout(text) catch e {
     return io.report(report_lost, "stuckbus: the report was lost: {e}")
   }
 

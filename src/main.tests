@@ -312,15 +312,124 @@ test "an unexpected plan's reason says what its entry expected, if it has `expec
     """
 }
 
-test "a campaign of too many plans is refused before any target starts" {
+test "a campaign with too many plans or a repeated name is refused before any target starts" {
+  clock = `{"name": "clock", "fault": "stretch", "duration_us": 400}`
   huge = `{"fault": "stretch", "sweep_us": {"from": 1, "to": 1000000000000000, "step": 1}, `
     + `"repeat": 1000000000000000}`
-  with_plans("{short_stretch}, {huge}", () => {
-    expect run_command(command) == CommandResult {
-      exit_code: 2,
-      stderr: "stuckbus: c.json: \"plans\": can't stand for over 1000000 plans\n",
-    }
+  (entry, message) = each(
+    (huge, `"plans": can't stand for over 1000000 plans`),
+    (clock, `"plans[1].name": is also the name of plans[0]`),
+  )
+  with_plans("{clock}, {entry}", () => {
+    expect run_command(command)
+      == CommandResult { exit_code: 2, stderr: "stuckbus: c.json: {message}\n" }
 
     expect Exec.calls.is_empty()
+  })
+}
+
+test "a summary with no unexpected plan has no table of plans" {
+  entries = [
+    `{"name": "never_lets-go", "fault": "stretch", "expect": ["hung"]}`,
+    `{"fault": "stuck_low", "sweep_us": {"from": 500, "to": 1500, "step": 500}, "expect": ["crashed", "recovered"]}`,
+    `{"fault": "stretch", "duration_us": 400}`,
+  ]
+  result = run_campaign(seed: 8, deadline_us: 25000, entries, "--slack 1s --summary", plain_target)
+  expect result.exit_code == 0
+  expect result.stdout == """
+    entry          fault      duration_us  recovered  corrupted  hung  crashed  unexpected
+    never_lets-go  stretch    forever      0          0          1     0        0
+    #1             stuck_low  500-1000     2          0          0     0        0
+    #1             stuck_low  1500         0          0          0     1        0
+    #2             stretch    400          1          0          0     0        0
+
+    5 plans: 3 recovered, 0 corrupted, 1 hung, 1 crashed; 0 unexpected
+
+    """
+}
+
+// It takes 200 us longer with an odd seed.
+fn uneven_target(plan: campaign.Plan) -> Script {
+  late = if plan.seed % 2 == 1 { 200 } else { 0 }
+  plain_target(campaign.Plan { ..plan, duration_us: plan.duration_us.map(micros => micros + late) })
+}
+
+test "a summary shows where the classes change, and lists the unexpected plans" {
+  entries = [
+    `{"name": "clock", "fault": "stretch", "sweep_us": {"from": 100, "to": 1100, "step": 300}, "repeat": 2}`,
+  ]
+  result = run_campaign(seed: 13, deadline_us: 800, entries, "--slack 3s --summary", uneven_target)
+  expect result.exit_code == 1
+  expect result.stdout == """
+    entry  fault    duration_us  recovered  corrupted  hung  crashed  unexpected
+    clock  stretch  100-400      4          0          0     0        0
+    clock  stretch  700          1          0          1     0        1
+    clock  stretch  1000         0          0          2     0        2
+
+    plan  fault    duration_us  seed                  class  reason
+    4     stretch  700          15063182406006667107  hung   held the clock low past its deadline, by line 2's timestamp
+    6     stretch  1000         13390128619908158103  hung   held the clock low past its deadline, by line 2's timestamp
+    7     stretch  1000         7257335845043740244   hung   held the clock low past its deadline, by line 2's timestamp
+
+    8 plans: 5 recovered, 0 corrupted, 3 hung, 0 crashed
+
+    """
+}
+
+fn patchy_target(plan: campaign.Plan) -> Script {
+  match plan.duration_us {
+    some(20) => Script { steps: [:stdout("100 BYTE a5 ff\n")] }
+    some(30) => Script { steps: [:stdout("100 SDA 0\n")] }
+    some(50 | 60) if plan.seed % 2 == 1 => Script { code: 70 }
+    else => Script { steps: [:stdout("100 BYTE ff ff\n")] }
+  }
+}
+
+test "neighbors with the same classes share a row, whatever the counts or reasons" {
+  entries = [
+    `{"name": "data", "fault": "stuck_high", "sweep_us": {"from": 10, "to": 70, "step": 10}, "repeat": 3, "expect": ["corrupted", "recovered"]}`,
+    `{"fault": "stuck_high", "sweep_us": {"from": 80, "to": 90, "step": 10}}`,
+  ]
+  result =
+    run_campaign(seed: 23, deadline_us: 25000, entries, "--slack 3s --summary", patchy_target)
+  expect result.exit_code == 1
+  expect result.stdout == """
+    entry  fault       duration_us  recovered  corrupted  hung  crashed  unexpected
+    data   stuck_high  10           3          0          0     0        0
+    data   stuck_high  20-30        0          6          0     0        0
+    data   stuck_high  40           3          0          0     0        0
+    data   stuck_high  50-60        3          0          0     3        3
+    data   stuck_high  70           3          0          0     0        0
+    #1     stuck_high  80-90        2          0          0     0        0
+
+    plan  fault       duration_us  seed                  class    reason
+    13    stuck_high  50           14795561594853307273  crashed  exited with code 70 (expected recovered or corrupted)
+    16    stuck_high  60           10097138676026323237  crashed  exited with code 70 (expected recovered or corrupted)
+    17    stuck_high  60           9573315450587234343   crashed  exited with code 70 (expected recovered or corrupted)
+
+    23 plans: 14 recovered, 6 corrupted, 0 hung, 3 crashed; 3 unexpected
+
+    """
+}
+
+test "a sweep of 1000 plans that all recover has one row" {
+  entries = [`{"fault": "stretch", "sweep_us": {"from": 1, "to": 250, "step": 1}, "repeat": 4}`]
+  result = run_campaign(seed: 12, deadline_us: 25000, entries, "--slack 3s --summary", plain_target)
+  expect result.exit_code == 0
+  expect result.stdout == """
+    entry  fault    duration_us  recovered  corrupted  hung  crashed  unexpected
+    #0     stretch  1-250        1000       0          0     0        0
+
+    1000 plans: 1000 recovered, 0 corrupted, 0 hung, 0 crashed
+
+    """
+}
+
+test "a campaign with no plans has an empty summary" {
+  with_plans("", () => {
+    expect run_command("{command} --summary") == CommandResult {
+      stdout: "entry  fault  duration_us  recovered  corrupted  hung  crashed  unexpected\n\n"
+        + "0 plans: 0 recovered, 0 corrupted, 0 hung, 0 crashed\n",
+    }
   })
 }
