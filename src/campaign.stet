@@ -110,6 +110,11 @@ Mistake is Shown {
 pub fn parse(source: [u8]) -> Campaign {
   // No plan is lost or changed after `plans_in` has made it.
   claim if succeeds { plans_in returned result.plans }
+  claim before plans_in(file) { plan_count(file.plans) <= 1_000_000 }
+  claim if succeeds {
+    any plans_in(file) returned _ { file.plans == result.entries }
+  }
+
   claim if succeeds {
     every later in 0..result.plans.size {
       every earlier in 0..later { result.plans[earlier].seed != result.plans[later].seed }
@@ -176,7 +181,13 @@ fn plans_in(file: CampaignFile) -> List<Plan> {
 
   var plans = List<Plan>()
   for position, entry in file.plans {
+    invariant plans.size == plan_count(file.plans[..position])
+    invariant every plan in plans { plan.is_written_out_from(file) }
+
     for offset in 0..entry.duration_count() * entry.repeat {
+      invariant plans.size == plan_count(file.plans[..position]) + offset
+      invariant every plan in plans { plan.is_written_out_from(file) }
+
       index = plans.size
       plans.push(Plan {
         index,

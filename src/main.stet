@@ -46,6 +46,17 @@ const could_not_run = 2
 const report_lost = 3
 
 fn main() -> u8 {
+  // The runner is given the file's plans and nothing else of it, so it can't know what's expected.
+  claim before runner.run(plans, _) {
+    any campaign.parse(_) returned parsed { parsed.plans == plans }
+  }
+
+  // Once the plans have been run, only their findings can make the exit code 0.
+  claim if result == 0 { runner.run never called or exit_code returned 0 }
+  claim before exit_code(parsed, found) {
+    campaign.parse returned parsed and runner.run returned found
+  }
+
   options = cli.read<Options>("stuckbus") catch e { return cli.report(e) }
   source = io.reader(options.campaign.path()).read_all() catch e {
     return io.report(could_not_run, "stuckbus: {e}")
@@ -79,5 +90,12 @@ fn main() -> u8 {
 }
 
 fn exit_code(parsed: Campaign, found: [Finding]) -> u8 {
+  claim result
+    == if any plan in parsed.plans { parsed.is_unexpected(plan, found[plan.index]) } {
+      1
+    } else {
+      0
+    }
+
   if parsed.unexpected_plans(found).is_empty() { all_expected } else { some_unexpected }
 }
