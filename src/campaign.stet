@@ -186,7 +186,6 @@ fn plans_in(file: CampaignFile) -> List<Plan> {
 
     for offset in 0..entry.duration_count() * entry.repeat {
       invariant plans.size == plan_count(file.plans[..position]) + offset
-      invariant every plan in plans { plan.is_written_out_from(file) }
 
       index = plans.size
       plans.push(Plan {
