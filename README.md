@@ -19,8 +19,9 @@ error.
 
     5 plans: 1 recovered, 1 corrupted, 2 hung, 1 crashed
 
-`--jobs` is how many targets run at once, 4 by default. The exit code is 0 if every plan recovered,
-1 if any didn't, 2 if the campaign couldn't be run, and 3 if the report couldn't be written.
+`--jobs` is how many targets run at once, 4 by default. The exit code is 0 if every plan is in a
+class that you expected, 1 if any isn't, 2 if the campaign couldn't be run, and 3 if the report
+couldn't be written. Unless you say otherwise, every plan is expected to recover.
 
 ## The campaign file
 It's JSON, as in [examples/campaign.json](examples/campaign.json).
@@ -30,7 +31,59 @@ It's JSON, as in [examples/campaign.json](examples/campaign.json).
 | `seed` | The campaign's seed, from 0 to 2^64 - 1. Plan N, counting from 0, gets SplitMix64's output N for it |
 | `deadline_us` | The longest that a target may hold the clock low, in microseconds |
 | `time_limit_ms` | The longest that a target may run, in real milliseconds |
-| `plans` | The plans. Each has a `fault`, which is `stretch`, `stuck_low` or `stuck_high`. It may have a `duration_us`, without which the fault never ends, and a `deadline_us` of its own |
+| `plans` | A list of entries, each of which stands for one plan or several, up to 1000000 in all |
+
+An entry needs only its `fault`.
+
+| Name | What it is |
+|-|-|
+| `fault` | `stretch`, `stuck_low` or `stuck_high` |
+| `duration_us` | How long the fault lasts. Without this or `sweep_us`, it never ends |
+| `sweep_us` | Several durations, in place of `duration_us`. `{"from": 100, "to": 1100, "step": 300}` is 100, 400, 700 and 1000. All three are required and at least 1, and `from` can't be above `to` |
+| `repeat` | How many plans to run for each duration, 1 by default |
+| `deadline_us` | A deadline of its own |
+| `name` | 1 to 40 ASCII letters, digits, `-` or `_`, that no other entry has. Without one, the summary shows it as `#N`, its position from 0 |
+| `expect` | One or more different classes, `["recovered"]` by default. A plan in any other is *unexpected* |
+
+Plans are numbered by entry, then by rising duration, then by repeat. A campaign with a mistake is
+refused before any target starts.
+
+## A sweep and its summary
+[examples/sweep.json](examples/sweep.json) asks how long each fault may last:
+
+    {
+      "seed": 42,
+      "deadline_us": 25000,
+      "time_limit_ms": 5000,
+      "plans": [
+        {"name": "clock", "fault": "stretch", "sweep_us": {"from": 5000, "to": 30000, "step": 5000},
+          "repeat": 3, "expect": ["recovered", "hung"]},
+        {"name": "never-lets-go", "fault": "stretch", "expect": ["hung"]},
+        {"name": "data", "fault": "stuck_low", "sweep_us": {"from": 100, "to": 1400, "step": 300},
+          "repeat": 2, "expect": ["recovered"]}
+      ]
+    }
+
+With `--summary`, neighboring durations of an entry share a row if their plans fell in the same set
+of classes, and only the unexpected plans are listed.
+
+    tmp/main examples/sweep.json --simulator examples/target.sh --slack 200ms --summary
+
+    entry          fault      duration_us  recovered  corrupted  hung  crashed  unexpected
+    clock          stretch    5000-25000   15         0          0     0        0
+    clock          stretch    30000        0          0          3     0        0
+    never-lets-go  stretch    forever      0          0          1     0        0
+    data           stuck_low  100-1000     8          0          0     0        0
+    data           stuck_low  1300         0          0          0     2        2
+
+    plan  fault      duration_us  seed                  class    reason
+    27    stuck_low  1300         14489907499361736991  crashed  exited with code 70 (expected recovered)
+    28    stuck_low  1300         17375492307696512263  crashed  exited with code 70 (expected recovered)
+
+    29 plans: 23 recovered, 0 corrupted, 4 hung, 2 crashed; 2 unexpected
+
+With or without `--summary`, an unexpected plan's reason says what was expected if its entry has
+`expect`, and the totals count the unexpected plans if any entry has it.
 
 ## The simulator
 It's run as `SIMULATOR FAULT DURATION_US SEED`, where the duration may be `forever`. On standard
@@ -53,6 +106,10 @@ Those writes succeed, and never wait for whoever reads the log. Once 16 MB of lo
 further remarks are dropped, and a plan that lost any logs `warn: remarks dropped plan=N count=K`
 before its class. No other line is dropped to make room. The report comes once the log has been
 written. A log that can't be written at all is lost, and the campaign goes on.
+
+One limit: if the log goes to a terminal that this program may not open, as after `su`, pausing that
+terminal, as by Ctrl-S, suspends the program, which can change a plan's class. `2>&1 | cat` avoids
+that.
 
 ## The classes
 The first row that fits decides.
@@ -86,8 +143,10 @@ Proved, of the lines that were parsed from a target's output, however many there
   the clock puts off the deadline, and none moves the time limit.
 
 Proved, of the campaign and the loop that runs it:
-- No two plans get the same seed. Each has its entry's fault and duration, and its target is held to
-  that plan's deadline and time limit.
+- The entries stand for just the plans that you'd get by writing them out, in the order above. Each
+  has the seed for its number, its entry's fault and its own duration, and its target is held to its
+  entry's deadline and the time limit. None of that depends on `expect`.
+- No two plans get the same seed, and no campaign of over 1000000 plans is run.
 - A target is only started for a plan that's still waiting, and while fewer slots are taken than the
   loop was given. A slot is only freed when its target is reported to have ended.
 - Each time that the loop checks the time, it asks for a kill of every target that's due one, and of
@@ -95,6 +154,14 @@ Proved, of the campaign and the loop that runs it:
 - If the loop finishes, every plan has exactly one finding.
 - The class that's recorded for a plan comes from the table above, and from the exit status that was
   reported for its target.
+
+Proved, of what you expect and the summary:
+- Of the campaign file, the loop is only given the plans, which don't say what's expected.
+- Once the plans have been run, the exit code is only 0 if each is in a class that its entry expects.
+- The summary's rows take in every plan once, in order, and entries never share one. The rows' counts
+  for a class add up to the number of plans in it.
+- The plans that are picked out as unexpected are just those in a class that their entry doesn't
+  expect. Printing those plans and the rows is only tested.
 
 Proved, of remarks and the log:
 - No target is given any of this program's own streams.
@@ -110,8 +177,9 @@ Checked at run time: that a plan is running when its output or its end arrives, 
 at most once. The program panics otherwise.
 
 Only tested:
-- Reading the campaign's JSON, and splitting a target's output into lines, parsing them and passing
-  each to those rules, which then judge that same target.
+- Reading the campaign's JSON and refusing its mistakes.
+- Splitting a target's output into lines, parsing them and passing each to those rules, which then
+  judge that same target.
 - That `--jobs`, `--slack` and their defaults reach the loop, and that a target gets its plan's
   arguments.
 - That remarks are cut at the right places, and reach the log under their own plan, in order and
@@ -120,6 +188,7 @@ Only tested:
   stalled log, and reads what a target has printed before it blames it in real time.
 - That a kill ends the whole group, and that an end is only reported once all of it is gone. That's
   the work of Stet's library, which gives up after 10 s on a process that can't be killed.
-- The reasons and their line numbers, the report, the log and the exit code.
+- Which durations share a row of the summary, and each row's number of unexpected plans.
+- The reasons and their line numbers, the report's text, the log and the rest of the exit code.
 
-The scripts in test/ run real processes, with up to 1,000 plans.
+The scripts in test/ run real processes, with up to 1,000 plans. slow/million.sh runs 1000000.
