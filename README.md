@@ -189,6 +189,6 @@ Only tested:
 - That a kill ends the whole group, and that an end is only reported once all of it is gone. That's
   the work of Stet's library, which gives up after 10 s on a process that can't be killed.
 - Which durations share a row of the summary, and each row's number of unexpected plans.
-- The reasons and their line numbers, the report's text, the log and the rest of the exit code.
+- The reasons and their line numbers, the report's text, the log and the other exit codes.
 
 The scripts in test/ run real processes, with up to 1,000 plans. slow/million.sh runs 1000000.
