@@ -1,6 +1,6 @@
 # Notes
 ## Open questions
-- **Does the limit of 1000000 plans cover a campaign that writes them all out?** The ticket gives it for any campaign, but also says that one with no new field is unchanged. It's refused, so that a sweep and its written-out form always behave alike.
+- **May a kept plan share its seed with another plan?** The ticket doesn't say, and rule 5 and SPEC.md forbid it. Neither plan may be given another seed, so the campaign is refused. You'll meet this when you copy a plan back into the campaign that it came from: with the campaign seed 42, plan 197 has 11678959366368087537, whatever its fault or duration now is. Changing the campaign's `seed`, or keeping such plans in a file of their own, avoids it. It also stops two entries from trying one seed at two durations. To allow either, rule 5 would have to cover only the seeds that come from plans' numbers.
 
 ## Rules that must always hold
 1. Every plan in my campaign is run, and is in the report once, in exactly one class.
@@ -16,6 +16,8 @@
 11. A sweep or a repeat runs exactly the plans that I'd get by writing them out, with the same numbers, seeds and limits.
 12. What I expect never changes a plan's class or when it's killed, and the exit code is 0 only if every plan is in a class that I expected.
 13. The summary counts every plan once, in its own class, and lists every unexpected plan.
+14. A plan whose entry gives a seed is never run with any other, wherever the entry stands and whatever the campaign's seed.
+15. A plan whose entry gives no seed has the seed for its number, whatever the other entries give.
 
 ## Other rules
 - README.md defines how the simulator is called, what it prints and the campaign file. A simulator that differs needs a wrapper script.
@@ -41,6 +43,8 @@
 - Stopping this program, by any signal, kills the targets and gives no report. The log has the remarks and classes so far, as far as its reader had room for them.
 - With `stty tostop`, a campaign in the background holds its log back, as if nobody were reading it. It's only suspended once no target is running.
 - An unknown name in the campaign file is an error. A campaign with no plans gives an empty report and exit code 0.
+- The limit of 1000000 plans covers every campaign, written out or not.
+- A campaign in which two plans would share a seed is refused with exit code 2, before any target starts. A seed for a number only counts if that plan uses it, so an entry may give the one for its own number, or for that of another entry with a seed.
 - A message about the campaign file gives its first mistake, and names the entry by its position, as in `plans[1].repeat`, even if it has a `name`.
 - In an entry, `null` is the same as leaving the field out, except for `fault` and `repeat`, where it's refused.
 - Names that differ only in case are different names.
