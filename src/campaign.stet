@@ -58,8 +58,12 @@ pub data PlanEntry {
   sweep_us: Sweep?,
   repeat: Positive = 1,
   deadline_us: Positive?,
+  seed: u64?,  // In place of the one for the plan's number.
   expected: Classes?,
-} where duration_us is none or sweep_us is none, "can't have both sweep_us and duration_us"
+}
+  where duration_us is none or sweep_us is none, "can't have both sweep_us and duration_us",
+    seed is none or sweep_us is none, "can't have both seed and sweep_us",
+    seed is none or repeat == 1, "can't have both seed and a repeat above 1"
 
 PlanEntry is Json { expected as "expect" }
 
@@ -193,7 +197,7 @@ fn plans_in(file: CampaignFile) -> List<Plan> {
         entry: position,
         fault: entry.fault,
         duration_us: entry.duration_at(offset),
-        seed: seeds.for_plan(file.seed, index),
+        seed: entry.seed else seeds.for_plan(file.seed, index),
         deadline: (entry.deadline_us else file.deadline_us) * 1us,
         time_limit: Duration.from_ms(file.time_limit_ms),
       })

@@ -177,3 +177,33 @@ test "no two entries have the same name" {
   expect refusal(entries) == "accepted"
   expect refusal("{entries}, {named("clock")}") == `"plans[4].name": is also the name of plans[1]`
 }
+
+fn seeded(seed: Str) -> Text { `{"fault": "stretch", "seed": ` + seed + "}" }
+
+test "an entry's seed is a whole number from 0 to 2^64 - 1" {
+  seed = each(u64(0), (1 << 53) + 1, 1 << 63, u64.max_value())
+  expect parse(with_plans(seeded("{seed}"))).plans[0].seed == seed
+}
+
+test "any other seed is refused, by its entry" {
+  seed = each("-1", "18446744073709551616", "1.5", "1.1678959366368088e19", `"5"`, "true", "[5]")
+  expect refusal(seeded(seed)).starts_with(`"plans[1].seed": must be `)
+}
+
+test "an entry with a seed stands for one plan" {
+  (fields, message) = each(
+    (
+      `5, "sweep_us": {"from": 9, "to": 9, "step": 1}`,
+      `"plans[1]": can't have both seed and sweep_us`,
+    ),
+    (`0, "repeat": 2`, `"plans[1]": can't have both seed and a repeat above 1`),
+    (`5, "repeat": 1, "sweep_us": null`, "accepted"),
+    (`null, "repeat": 2, "sweep_us": {"from": 1, "to": 9, "step": 1}`, "accepted"),
+  )
+  expect refusal(seeded(fields)) == message
+}
+
+test "a campaign needs its own seed, even if every entry gives one" {
+  source = with_plans(seeded("5")).replace(`"seed": 1234567,`, "")
+  expect parse(source) fails json.Error { path: "seed", .. }
+}

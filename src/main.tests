@@ -433,3 +433,130 @@ test "a campaign with no plans has an empty summary" {
     }
   })
 }
+
+const dropped_byte =
+  `{"name": "dropped-byte", "fault": "stretch", "duration_us": 1000, "seed": 11678959366368087537}`
+
+// It drops a byte with one seed.
+fn dropping_target(plan: campaign.Plan) -> Script {
+  micros = plan.duration_text()
+  seen = if plan.seed == 11_678_959_366_368_087_537 { "ff" } else { "a5" }
+  Script { steps: [:stdout("0 SCL 0\n{micros} SCL 1\n{micros} BYTE a5 {seen}\n")] }
+}
+
+test "the report and the log show an entry's own seed" {
+  result = run_campaign(seed: 7, deadline_us: 25000, [dropped_byte], "--slack 3s", dropping_target)
+  expect result.exit_code == 1
+  expect result.stderr.lines()[0]
+    == `info: launched plan=0 fault="stretch" seed=11678959366368087537`
+  expect result.stdout == """
+    plan  fault    duration_us  seed                  class      reason
+    0     stretch  1000         11678959366368087537  corrupted  line 3's byte was seen wrong
+
+    1 plan: 0 recovered, 1 corrupted, 0 hung, 0 crashed
+
+    """
+}
+
+test "a target is given its entry's seed, wherever that stands and whatever the campaign's seed" {
+  campaign_seed = each("0", "1234567", "18446744073709551615")
+  position = each(0..3)
+  var entries: List<Text> = [short_stretch, short_stretch]
+  entries.insert(position, `{"fault": "stuck_low", "duration_us": 7, "seed": 11678959366368087537}`)
+  with_plans(entries.join(", "), () => {
+    file = scenarios.read_file("c.json") else panic("the campaign was written")
+    scenarios.write_file("c.json", file.replace("1234567", campaign_seed))
+    expect run_command(command).exit_code == 1
+    expect Exec.calls[position] == ["/bin/target", "stuck_low", "7", "11678959366368087537"]
+  })
+}
+
+test "the plans around a kept one have the seeds for their numbers" {
+  entries = [
+    `{"fault": "stretch", "sweep_us": {"from": 100, "to": 200, "step": 100}}`,
+    dropped_byte,
+    `{"fault": "stretch", "duration_us": 1000, "repeat": 2}`,
+  ]
+  result = run_campaign(seed: 9, deadline_us: 25000, entries, "--slack 3s", dropping_target)
+  expect result.exit_code == 1
+  expect result.stdout == """
+    plan  fault    duration_us  seed                  class      reason
+    0     stretch  100          12587370737594032228  recovered  left the bus idle
+    1     stretch  200          13847876567842155106  recovered  left the bus idle
+    2     stretch  1000         11678959366368087537  corrupted  line 3's byte was seen wrong
+    3     stretch  1000         14477257330446655584  recovered  left the bus idle
+    4     stretch  1000         4843255778055325601   recovered  left the bus idle
+
+    5 plans: 4 recovered, 1 corrupted, 0 hung, 0 crashed
+
+    """
+}
+
+// It fails with the least seed and with the greatest.
+fn extreme_target(plan: campaign.Plan) -> Script {
+  if plan.seed == 0 { return Script { steps: [:stdout("0 SDA 0\n")], code: 70 } }
+  if plan.seed == u64.max_value() { return Script { steps: [:stdout("0 SDA 0\n")] } }
+  Script { steps: [:stdout("0 SDA 0\n10 SDA 1\n")] }
+}
+
+test "0 and 2^64 - 1 are seeds, and null is none" {
+  entries = [
+    `{"fault": "stuck_low", "seed": 0}`,
+    `{"fault": "stuck_low", "duration_us": 10, "seed": null, "repeat": 2}`,
+    `{"fault": "stuck_low", "duration_us": 10, "seed": 18446744073709551615, "repeat": 1}`,
+  ]
+  result = run_campaign(seed: 1, deadline_us: 25000, entries, "--slack 3s", extreme_target)
+  expect result.exit_code == 1
+  expect result.stdout == """
+    plan  fault      duration_us  seed                  class      reason
+    0     stuck_low  forever      0                     crashed    exited with code 70
+    1     stuck_low  10           13757245211066428519  recovered  left the bus idle
+    2     stuck_low  10           17911839290282890590  recovered  left the bus idle
+    3     stuck_low  10           18446744073709551615  corrupted  left the data line low
+
+    4 plans: 2 recovered, 1 corrupted, 0 hung, 1 crashed
+
+    """
+}
+
+test "a kept plan is judged and summarized like any other" {
+  entries = [
+    `{"name": "clock", "fault": "stretch", "sweep_us": {"from": 800, "to": 1000, "step": 100}, "repeat": 2}`,
+    `{"name": "dropped-byte", "fault": "stretch", "duration_us": 1000, "seed": 11678959366368087537, "expect": ["recovered"]}`,
+    `{"name": "too-slow", "fault": "stretch", "duration_us": 501, "deadline_us": 500, "seed": 5, "expect": ["hung"]}`,
+  ]
+  result =
+    run_campaign(seed: 9, deadline_us: 25000, entries, "--slack 3s --summary", dropping_target)
+  expect result.exit_code == 1
+  expect result.stdout == """
+    entry         fault    duration_us  recovered  corrupted  hung  crashed  unexpected
+    clock         stretch  800-1000     6          0          0     0        0
+    dropped-byte  stretch  1000         0          1          0     0        1
+    too-slow      stretch  501          0          0          1     0        0
+
+    plan  fault    duration_us  seed                  class      reason
+    6     stretch  1000         11678959366368087537  corrupted  line 3's byte was seen wrong (expected recovered)
+
+    8 plans: 6 recovered, 1 corrupted, 1 hung, 0 crashed; 1 unexpected
+
+    """
+}
+
+test "a wrong seed is refused before any target starts" {
+  (entries, message) = each(
+    (
+      `{"fault": "stretch", "duration_us": 100}, {"fault": "stretch", "duration_us": 100, "seed": 18446744073709551616}`,
+      `"plans[1].seed": must be 0 to 18446744073709551615`,
+    ),
+    (
+      `{"fault": "stretch", "sweep_us": {"from": 100, "to": 100, "step": 1}, "seed": 5}`,
+      `"plans[0]": can't have both seed and sweep_us`,
+    ),
+  )
+  with_plans(entries, () => {
+    expect run_command(command)
+      == CommandResult { exit_code: 2, stderr: "stuckbus: c.json: {message}\n" }
+
+    expect Exec.calls.is_empty()
+  })
+}
