@@ -99,13 +99,19 @@ fn PlanEntry.duration_at(self, offset: Size) -> Int? {
 }
 
 // A mistake that no entry shows by itself.
-pub type Mistake = too_many_plans | name_taken(entry: Size, earlier: Size)
+pub type Mistake =
+  | too_many_plans
+  | name_taken(entry: Size, earlier: Size)
+  | seed_taken(entry: Size, earlier: Size)
+  | seed_derived(entry: Size, plan: Size)
 
 Mistake is Shown {
   fn text(self) -> LogLine {
     match self {
       :too_many_plans => "\"plans\": can't stand for over {max_plans} plans"
       :name_taken(entry, earlier) => "\"plans[{entry}].name\": is also the name of plans[{earlier}]"
+      :seed_taken(entry, earlier) => "\"plans[{entry}].seed\": is also the seed of plans[{earlier}]"
+      :seed_derived(entry, plan) => "\"plans[{entry}].seed\": is also the seed that plan {plan} gets for its number, so change the campaign's seed"
     }
   }
 }
@@ -129,6 +135,7 @@ pub fn parse(source: [u8]) -> Campaign {
   check_names(file.plans)
   if has_too_many_plans(file.plans) { fail Mistake.too_many_plans }
   plans = plans_in(file)
+  check_seeds(file.plans, plans)
   Campaign { entries: file.plans, plans }
 }
 
@@ -138,6 +145,22 @@ fn check_names(entries: [PlanEntry]) {
     name = entry.name else continue
     if positions.get(name) is some(earlier) { fail Mistake.name_taken(position, earlier) }
     positions[name] = position
+  }
+}
+
+// The seeds for the plans' numbers all differ, so only one that an entry gives can be shared.
+fn check_seeds(entries: [PlanEntry], plans: [Plan]) {
+  var givers = Map<u64, Size>()
+  for plan in plans {
+    if entries[plan.entry].seed is none { continue }
+    if givers.get(plan.seed) is some(earlier) { fail Mistake.seed_taken(plan.entry, earlier) }
+    givers[plan.seed] = plan.entry
+  }
+
+  for plan in plans {
+    if entries[plan.entry].seed is none and givers.get(plan.seed) is some(giver) {
+      fail Mistake.seed_derived(giver, plan.index)
+    }
   }
 }
 

@@ -207,3 +207,51 @@ test "a campaign needs its own seed, even if every entry gives one" {
   source = with_plans(seeded("5")).replace(`"seed": 1234567,`, "")
   expect parse(source) fails json.Error { path: "seed", .. }
 }
+
+test "no two entries give the same seed, even for different faults" {
+  entries = "{seeded("5")}, {seeded("6")}"
+  expect refusal(entries) == "accepted"
+  expect refusal(entries + `, {"fault": "stuck_low", "seed": 5}`)
+    == `"plans[3].seed": is also the seed of plans[1]`
+}
+
+test "an entry can't give the seed that an earlier or a later plan gets for its number" {
+  number = each(0, 3, 5, 7)
+  kept = seeded("{seeds.for_plan(1_234_567, number)}")
+  expect refusal([sweep(1, 3, 1), kept, sweep(1, 3, 1)].join(","))
+    == `"plans[2].seed": is also the seed that plan `
+      + "{number} gets for its number, so change the campaign's seed"
+}
+
+test "an entry may give the seed for a number whose plan doesn't use it" {
+  (first, second) = each((1, 2), (2, 1), (3, 4))
+  entries = [first, second].map(number => seeded("{seeds.for_plan(1_234_567, number)}"))
+  expect refusal(entries.join(",")) == "accepted"
+}
+
+// A kept plan's seed is the one for a low number, so that it's often another plan's too.
+type Seeding = derived(plans: Few) | kept(number: Few)
+
+test "a campaign is refused just when two plans would share a seed" (drafts: List<Seeding>) {
+  var entries = List<Text>(), wanted = List<u64>()
+  for draft in drafts {
+    match draft {
+      :derived(count) => {
+        entries.push(sweep(1, count, 1))
+        for _ in 0..count { wanted.push(seeds.for_plan(1_234_567, wanted.size)) }
+      }
+      :kept(number) => {
+        seed = seeds.for_plan(1_234_567, number)
+        entries.push(seeded("{seed}"))
+        wanted.push(seed)
+      }
+    }
+  }
+
+  source = with_plans(entries.join(","))
+  if Set.of(wanted).size == wanted.size {
+    expect parse(source).plans.map(plan => plan.seed) == wanted
+  } else {
+    expect parse(source) fails Mistake.seed_taken(_, _) | Mistake.seed_derived(_, _)
+  }
+}

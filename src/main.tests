@@ -560,3 +560,23 @@ test "a wrong seed is refused before any target starts" {
     expect Exec.calls.is_empty()
   })
 }
+
+test "a plan that's copied into its own campaign is refused until the campaign's seed changes" {
+  sweep = `{"fault": "stretch", "sweep_us": {"from": 40, "to": 40, "step": 1}, "repeat": 200}`
+  with_plans("{sweep}, {dropped_byte}", () => {
+    file = scenarios.read_file("c.json") else panic("the campaign was written")
+    scenarios.write_file("c.json", file.replace("1234567", "42"))
+    expect run_command(command) == CommandResult {
+      exit_code: 2,
+      stderr: `stuckbus: c.json: "plans[1].seed": is also the seed that plan 197 gets for its number, `
+        + "so change the campaign's seed\n",
+    }
+
+    expect Exec.calls.is_empty()
+
+    Exec.register("/bin/target", Script { code: 70 }, ["11678959366368087537"])
+    scenarios.write_file("c.json", file.replace("1234567", "43"))
+    expect run_command(command).stdout
+      .ends_with("201 plans: 200 recovered, 0 corrupted, 0 hung, 1 crashed\n")
+  })
+}
