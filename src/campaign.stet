@@ -131,6 +131,13 @@ pub fn parse(source: [u8]) -> Campaign {
     }
   }
 
+  // A kept plan never has any seed but the one that its entry gives.
+  claim if succeeds {
+    every plan in result.plans {
+      if result.entries[plan.entry].seed is some(kept) { plan.seed == kept }
+    }
+  }
+
   file = json.decode_strict<CampaignFile>(source)
   check_names(file.plans)
   if has_too_many_plans(file.plans) { fail Mistake.too_many_plans }
@@ -150,14 +157,45 @@ fn check_names(entries: [PlanEntry]) {
 
 // The seeds for the plans' numbers all differ, so only one that an entry gives can be shared.
 fn check_seeds(entries: [PlanEntry], plans: [Plan]) {
+  proved require every plan in plans { plan.entry < entries.size }
+
+  claim succeeds == every one, plan in plans {
+    every other in 0..plans.size {
+      if entries[plan.entry].seed is not none and other != one { plans[other].seed != plan.seed }
+    }
+  }
+
   var givers = Map<u64, Size>()
-  for plan in plans {
+  for index, plan in plans {
+    invariant every done in 0..index {
+      if entries[plans[done].entry].seed is not none { givers.has(plans[done].seed) }
+    }
+
+    invariant every later in 0..index {
+      every earlier in 0..later {
+        if entries[plans[earlier].entry].seed is not none
+            and entries[plans[later].entry].seed is not none {
+          plans[earlier].seed != plans[later].seed
+        }
+      }
+    }
+
+    invariant every seed, _ in givers {
+      any done in 0..index {
+        entries[plans[done].entry].seed is not none and plans[done].seed == seed
+      }
+    }
+
     if entries[plan.entry].seed is none { continue }
     if givers.get(plan.seed) is some(earlier) { fail Mistake.seed_taken(plan.entry, earlier) }
     givers[plan.seed] = plan.entry
   }
 
-  for plan in plans {
+  for index, plan in plans {
+    invariant every done in 0..index {
+      if entries[plans[done].entry].seed is none { not givers.has(plans[done].seed) }
+    }
+
     if entries[plan.entry].seed is none and givers.get(plan.seed) is some(giver) {
       fail Mistake.seed_derived(giver, plan.index)
     }
@@ -200,7 +238,8 @@ spec fn Plan.is_written_out_from(self, file: CampaignFile) -> Bool {
 fn plans_in(file: CampaignFile) -> List<Plan> {
   claim result.size == plan_count(file.plans)
   claim every index, plan in result {
-    plan.index == index and plan.seed == seeds.for_plan(file.seed, index)
+    plan.index == index
+      and plan.seed == (file.plans[plan.entry].seed else seeds.for_plan(file.seed, index))
   }
 
   // Each plan has its own entry's fault and duration, and the limits that the file asks for.
