@@ -165,7 +165,7 @@ fn check_seeds(entries: [PlanEntry], plans: [Plan]) {
     }
   }
 
-  var givers = Map<u64, Size>()
+  var givers = Map<u64, Size>()  // The position of the entry that gives each seed.
   for index, plan in plans {
     invariant every done in 0..index {
       if entries[plans[done].entry].seed is not none { givers.has(plans[done].seed) }
@@ -191,11 +191,7 @@ fn check_seeds(entries: [PlanEntry], plans: [Plan]) {
     givers[plan.seed] = plan.entry
   }
 
-  for index, plan in plans {
-    invariant every done in 0..index {
-      if entries[plans[done].entry].seed is none { not givers.has(plans[done].seed) }
-    }
-
+  for plan in plans {
     if entries[plan.entry].seed is none and givers.get(plan.seed) is some(giver) {
       fail Mistake.seed_derived(giver, plan.index)
     }
@@ -247,6 +243,7 @@ fn plans_in(file: CampaignFile) -> List<Plan> {
 
   var plans = List<Plan>()
   for position, entry in file.plans {
+    // An entry's plans are numbered from the end of those before it.
     invariant plans.size == plan_count(file.plans[..position])
     invariant every plan in plans { plan.is_written_out_from(file) }
 
