@@ -28,7 +28,7 @@ It's JSON, as in [examples/campaign.json](examples/campaign.json).
 
 | Name | What it is |
 |-|-|
-| `seed` | The campaign's seed, from 0 to 2^64 - 1. Plan N, counting from 0, gets SplitMix64's output N for it |
+| `seed` | The campaign's seed, from 0 to 2^64 - 1. Plan N, counting from 0, gets SplitMix64's output N for it, unless its entry gives a seed |
 | `deadline_us` | The longest that a target may hold the clock low, in microseconds |
 | `time_limit_ms` | The longest that a target may run, in real milliseconds |
 | `plans` | A list of entries, each of which stands for one plan or several, up to 1000000 in all |
@@ -42,6 +42,7 @@ An entry needs only its `fault`.
 | `sweep_us` | Several durations, in place of `duration_us`. `{"from": 100, "to": 1100, "step": 300}` is 100, 400, 700 and 1000. All three are required and at least 1, and `from` can't be above `to` |
 | `repeat` | How many plans to run for each duration, 1 by default |
 | `deadline_us` | A deadline of its own |
+| `seed` | A seed of its own, from 0 to 2^64 - 1, that no other plan has. The entry then stands for one plan, so it can't have `sweep_us`, or a `repeat` above 1 |
 | `name` | 1 to 40 ASCII letters, digits, `-` or `_`, that no other entry has. Without one, the summary shows it as `#N`, its position from 0 |
 | `expect` | One or more different classes, `["recovered"]` by default. A plan in any other is *unexpected* |
 
@@ -84,6 +85,26 @@ of classes, and only the unexpected plans are listed.
 
 With or without `--summary`, an unexpected plan's reason says what was expected if its entry has
 `expect`, and the totals count the unexpected plans if any entry has it.
+
+## Keeping a plan that failed
+A plan's seed comes from its number, so it changes when you add or remove plans before it. To try a
+failed plan on every new firmware, copy its fault, duration and seed from the report into an entry.
+This keeps plan 27 above:
+
+    {"name": "long-low", "fault": "stuck_low", "duration_us": 1300, "seed": 14489907499361736991}
+
+Leave out `duration_us` if the report says `forever`. The report doesn't show `deadline_us` or
+`expect`, so copy those from the plan's old entry if it had them. The kept plan has that seed
+wherever its entry stands, and is numbered, judged and summarized like any other.
+
+**If you add the entry to the campaign that it came from, change that campaign's `seed` too.**
+Otherwise plan 27 still gets the same seed for its number, and since no two plans may share one, the
+campaign is refused:
+
+    "plans[3].seed": is also the seed that plan 27 gets for its number, so change the campaign's seed
+
+That gives new seeds to all but the kept plans. If you want the old ones too, put the kept plans in
+a campaign file of their own instead. Two entries can't give the same seed either.
 
 ## The simulator
 It's run as `SIMULATOR FAULT DURATION_US SEED`, where the duration may be `forever`. On standard
@@ -144,9 +165,13 @@ Proved, of the lines that were parsed from a target's output, however many there
 
 Proved, of the campaign and the loop that runs it:
 - The entries stand for just the plans that you'd get by writing them out, in the order above. Each
-  has the seed for its number, its entry's fault and its own duration, and its target is held to its
-  entry's deadline and the time limit. None of that depends on `expect`.
-- No two plans get the same seed, and no campaign of over 1000000 plans is run.
+  has its entry's fault and its own duration, and its target is held to its entry's deadline and the
+  time limit. None of that depends on `expect`.
+- A plan has its entry's seed if that gives one, and otherwise the seed for its number. Passing the
+  seed to the target, the report and the log is only tested.
+- No two plans get the same seed, since a campaign in which they would is refused. The check for
+  that refuses no other.
+- No campaign of over 1000000 plans is run.
 - A target is only started for a plan that's still waiting, and while fewer slots are taken than the
   loop was given. A slot is only freed when its target is reported to have ended.
 - Each time that the loop checks the time, it asks for a kill of every target that's due one, and of
@@ -177,7 +202,7 @@ Checked at run time: that a plan is running when its output or its end arrives, 
 at most once. The program panics otherwise.
 
 Only tested:
-- Reading the campaign's JSON and refusing its mistakes.
+- Reading the campaign's JSON and refusing its other mistakes, and what each refusal says.
 - Splitting a target's output into lines, parsing them and passing each to those rules, which then
   judge that same target.
 - That `--jobs`, `--slack` and their defaults reach the loop, and that a target gets its plan's
