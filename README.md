@@ -152,16 +152,16 @@ can pass if it ends within about 10 ms of its deadline, or more if the targets o
 
 ## What's proved, and what's only tested
 Proved, of the lines that were parsed from a target's output, however many there are:
-- Its class is the one in the table above, given those lines, how it ended and whether a check of
-  the time found its clock overdue. src/trace_rules.stet has the meaning of each row.
-- It's hung by its timestamps just when an accepted line finds the clock still held past the
-  deadline of an accepted `SCL 0`, whatever came before.
+- Its class is the one in the table above, given those lines, how it ended and whether it was caught
+  holding the clock too long in real time. src/trace_rules.stet has the meaning of each row.
+- It's hung by its timestamps just when a line comes more than the deadline after an `SCL 0`, with no
+  release between them. Rejected lines don't count.
 - A line that's earlier than the previous one never changes the bus.
 - It's only recovered if it exited with 0 and printed a trace in which every line was readable, every
   byte was seen right, and the clock and the data line were released after each time they went low.
-- A check of the time calls for a kill just when it has missed its deadline, has held the clock for
-  longer than the deadline plus the slack, or has run past its time limit. No line but a release of
-  the clock puts off the deadline, and none moves the time limit.
+- It's due a kill just when it's hung by its timestamps, has held the clock for longer than the
+  deadline plus the slack, or has run past its time limit. No line but a release of the clock puts
+  off the deadline, and none moves the time limit.
 
 Proved, of the campaign and the loop that runs it:
 - The entries stand for just the plans that you'd get by writing them out, in the order above. Each
@@ -172,11 +172,13 @@ Proved, of the campaign and the loop that runs it:
 - No two plans get the same seed, since a campaign in which they would is refused. The check for
   that refuses no other.
 - No campaign of over 1000000 plans is run.
-- A target is only started for a plan that's still waiting, and while fewer slots are taken than the
-  loop was given. A slot is only freed when its target is reported to have ended.
-- Each time that the loop checks the time, it asks for a kill of every target that's due one, and of
-  no other. Targets are only stopped otherwise in a campaign that ends with no report.
-- If the loop finishes, every plan has exactly one finding.
+- A target is only started for a plan that's still waiting, and while fewer plans count as running
+  than there are jobs. A plan counts until its target is reported to have ended. That every plan
+  whose target starts is counted, and so is run just once, is only tested.
+- Each time that the loop checks the time, it asks for a kill of every target that's due one and
+  isn't marked as killed, and of no other. That only killed targets are so marked is only tested.
+  Targets are only stopped otherwise in a campaign that ends with no report.
+- If the loop finishes, every plan has exactly one class.
 - The class that's recorded for a plan comes from the table above, and from the exit status that was
   reported for its target.
 
@@ -190,10 +192,12 @@ Proved, of what you expect and the summary:
 
 Proved, of remarks and the log:
 - No target is given any of this program's own streams.
-- Neither taking in a target's remarks nor writing the log changes any target's trace, deadline,
-  time limit or finding. That the time they take changes no class is only tested.
-- Splitting leaves out nothing but line endings, repeats nothing, and gives no remark of over 4,096
-  bytes.
+- Neither taking in a target's remarks nor writing the log changes any target's trace, deadline or
+  time limit, or a class that's been recorded. **But the time that they take can change a class.** A
+  healthy target with over 64 KB of remarks may be kept waiting until it's hung, and that can depend
+  on where the log goes. REVIEWS.md has an example.
+- Splitting a target's standard error into remarks leaves out nothing but line endings, repeats
+  nothing, and gives no remark of over 4,096 bytes.
 - Each remark that's split off is offered to the log once, and counted if it's dropped. It's dropped
   just when 16 MB is waiting.
 - At most 1 MB of a plan's remarks is left waiting to be split.
@@ -209,11 +213,12 @@ Only tested:
   arguments.
 - That remarks are cut at the right places, and reach the log under their own plan, in order and
   before its class, with the count of any that were dropped.
-- That the loop finishes, checks the time promptly beside busy targets, floods of remarks or a
-  stalled log, and reads what a target has printed before it blames it in real time.
+- That the loop finishes, and measures real time rightly: it notes when each target starts and each
+  line is read, checks the time promptly beside busy targets, floods of remarks or a stalled log, and
+  reads what a target has printed before it blames it.
 - That a kill ends the whole group, and that an end is only reported once all of it is gone. That's
   the work of Stet's library, which gives up after 10 s on a process that can't be killed.
-- Which durations share a row of the summary, and each row's number of unexpected plans.
+- Which durations share a row of the summary, and the numbers in any one row.
 - The reasons and their line numbers, the report's text, the log and the other exit codes.
 
 The scripts in test/ run real processes, with up to 1,000 plans. slow/million.sh runs 1000000.
