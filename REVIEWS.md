@@ -80,3 +80,92 @@ README.md or NOTES.md names each of these. I tried them, and each could hurt a u
   without end, and simulators with odd names or that can't be run.
 - The log in a file shared with the report, a socket, a closed pipe and a full device. Stalled logs
   beside real holds, up to 500 jobs, limits of 6 to 47 descriptors, and stopping by six signals.
+
+## 2027-01-07, a second review, of f904793
+Three more bugs, all seen with the built program on 4 cores. The first two depend on just when the
+program is suspended.
+
+### 1. A campaign that's stopped and continued can freeze for good, and its hung target isn't killed
+`c.json`:
+
+    {"seed": 42, "deadline_us": 10000000, "time_limit_ms": 15000, "plans": [
+      {"fault": "stretch"}, {"fault": "stretch", "duration_us": 100, "repeat": 10000}]}
+
+Run this as a bash script. It pauses the program's process group, as `kill -STOP %1` would.
+
+    setsid tmp/main c.json --simulator examples/target.sh >report 2>log &
+    sleep 0.1
+    for i in $(seq 500); do kill -STOP -- -$!; sleep 0.005; kill -CONT -- -$!; sleep 0.005; done
+    sleep 50; tail -1 report; grep -c classified log; kill -9 $!
+
+**The right answer** is 10000 recovered and 1 hung, by rules 1 to 3 in NOTES.md, which also has the
+program catch up after a suspension. The last `CONT` came after 6 s, before plan 0's deadline.
+
+**What it did,** in 3 runs of 5: it stopped for good after 446, 2536 and 3257 plans, with no message
+and no report. After 56 s, plan 0's target was still alive with the clock low.
+
+- `ps` showed the program in state `D`, and a second copy of it in state `T`. In another frozen run,
+  neither a further `CONT` nor `TERM` did anything, and it took `KILL` to end it.
+- One pause seldom does it. Eight campaigns of eight froze, each after 42 to 915 pauses.
+- It didn't happen in 6,000 pauses by Ctrl-Z's `TSTP`, or in 6,000 by `STOP` to the process alone.
+
+### 2. After Ctrl-Z for 35 s, a plan can be run twice, and its first run is lost
+`c.json`:
+
+    {"seed": 42, "deadline_us": 1000000, "time_limit_ms": 5000,
+      "plans": [{"fault": "stretch", "duration_us": 100, "repeat": 100}]}
+
+`counted`:
+
+    #!/bin/sh
+    echo $3 >> runs; echo starting >&2; echo 1 SDA 1
+
+Start `tmp/main c.json --simulator ./counted >report 2>log`. Send its group `TSTP` 20 to 50 ms later,
+and `CONT` 35 s after that.
+
+**The right answer** is 100 lines in `runs`. README.md says that the simulator is started once for
+each plan, and rule 10 that every remark is logged or counted as dropped.
+
+**What it did,** in 9 campaigns of 100: `runs` had 101 lines, with one seed twice. The log had 100
+launches, 100 remarks and none dropped. Its only hint was `warn: no room for another process yet
+plan=47 running=1`, though there was plenty of room. The report had each plan once, so this matters
+most where a simulator keeps files or state.
+
+It also happened in 19 of 150 at `--jobs 2`, but in none of 500 at `--jobs 1`, and never with a pause
+of 25 s.
+
+### 3. A release in time is hung if it's the last line, has no ending, and the target lives on
+This one is minor. Run a plan with `deadline_us` 100000 and `time_limit_ms` 5000:
+
+    #!/bin/sh
+    printf "1 SCL 0\n2 SCL 1"; exec >&-; sleep 0.3
+
+**The right answer** is recovered. The target released the clock and closed its output at once.
+NOTES.md says that a last line needs no line ending, and rule 2 that a target that lets go in time
+isn't blamed.
+
+**What it did,** 20 times of 20: `hung  held the clock low past its deadline, in real time`. It
+recovered with a line ending, or if it exited at once.
+
+### A known gap, for the owner to decide
+- **A wrapper that saves the trace can turn a corrupted plan into a recovered one, with no warning.**
+  NOTES.md says that what a target started is killed when its main process ends. That can be a `tee`
+  that hasn't yet passed on the last lines. This bash script was *recovered* in 4 plans of 200, and in
+  18 at `--jobs 16`, though by itself it printed the wrong byte every time:
+
+      exec > >(tee /dev/null); echo 1 SCL 0; echo 2 SCL 1; sleep 0.05; echo 3 BYTE a5 ff
+
+  With `{ …; } | tee` all 200 were corrupted. The first form on standard error lost a crashing
+  target's last remark in 4 plans of 200. NOTES.md recommends a wrapper script without this warning.
+
+### What else I tried, and found right
+- The classes and remarks of 7,000 plans, with ten kinds of target, under 1,200 suspensions by `TSTP`
+  that each outlasted the deadline and the time limit.
+- 3,000 hung targets at `--jobs 3000`; crashes with the clock low at up to 400 jobs, or with 200
+  helpers; a target whose main thread ends first; and this program as its own simulator.
+- Deadlines, time limits, sweeps, repeats, jobs and timestamps at 2^63 - 1; odd values of `--slack` and
+  `expect`; and trace lines with signs, tabs, CR, NUL or a byte-order mark, or of about 4,096 bytes.
+- The log at a limit on file size, on a read-only descriptor, in a FIFO with no reader, and on a
+  terminal or socket that hangs up. 100 MB of long remarks through a pipe lost none.
+- A start with `SIGHUP` or `SIGCHLD` ignored, signals blocked or standard streams closed, and the
+  variables, limits and descriptors that a target inherits.
